@@ -7,8 +7,8 @@
 - **Why not ask the chamber what grew?** We take it that a reading which wasn't saved is gone for
   good. The simulated chamber knows the truth, but never tells the controller.
 - **Which thicknesses are "tested" when several layers were interrupted?** Every combination would
-  be too many, so each layer's range is swept with the others at their middles, and at the ends
-  that make the lens reflect most and least.
+  be too many. So for each color, each layer's range is swept in steps of 0.25 nm, with the others
+  at their middles, and at the ends that make the lens reflect most and least.
 
 ## Rules that must always hold
 1. A finished layer is never deposited again.

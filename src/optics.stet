@@ -25,6 +25,14 @@ pub fn Stack.reflectance(self, wavelength: F64) -> F64 {
 
 // Returns, for each film, how much the reflectance rises for each nanometer that's added to it.
 pub fn Stack.slopes(self, wavelength: F64) -> List<F64> {
+  (amplitude, pulls) = @amplitude_and_pulls(wavelength)
+  pulls.map(pull => 2.0 * amplitude.dot(pull))
+}
+
+// Returns, for each film, how far and which way an added nanometer moves the reflected amplitude.
+pub fn Stack.pulls(self, wavelength: F64) -> List<Complex> { @amplitude_and_pulls(wavelength).1 }
+
+fn Stack.amplitude_and_pulls(self, wavelength: F64) -> (Complex, List<Complex>) {
   var amplitude = Complex.real(fresnel(@index_at(0), @glass_index))
   var insides = List<Complex>()
   for at, film in @films {
@@ -34,16 +42,16 @@ pub fn Stack.slopes(self, wavelength: F64) -> List<F64> {
   }
 
   // The chain rule, from the air back to the glass. A small change to the amplitude at this depth
-  // changes the reflectance by the real part of its product with `gain`.
-  var gain = Complex { re: 2.0 * amplitude.re, im: -2.0 * amplitude.im }
-  var slopes = List.filled(@films.size, 0.0)
+  // reaches the air multiplied by `gain`.
+  var gain = Complex.real(1.0), pulls = List.filled(@films.size, Complex.real(0.0))
   for at, film in reverse @films {
     gain = gain.times(cross_surface_slope(@top_surface(at), insides[at]))
-    slopes[at] = gain.times(insides[at]).im * phase_per_nanometer(film, wavelength)
+    turn = Complex { re: 0.0, im: -phase_per_nanometer(film, wavelength) }
+    pulls[at] = gain.times(insides[at]).times(turn)
     gain = gain.times(round_trip(film, wavelength))
   }
 
-  slopes
+  (amplitude, pulls)
 }
 
 // Above the last film is the air.
@@ -82,11 +90,19 @@ fn echoes(surface: F64, inside: Complex) -> Complex {
   Complex { re: 1.0 + surface * inside.re, im: surface * inside.im }
 }
 
-type Complex { re: F64, im: F64 }
+pub type Complex { re: F64, im: F64 }
 
 fn Complex.real(re: F64) -> Complex { Complex { re, im: 0.0 } }
 
-fn Complex.norm_squared(self) -> F64 { @re * @re + @im * @im }
+// Whether this points along `other`, or less than half a turn counterclockwise from it.
+pub fn Complex.is_left_of(self, other: Complex) -> Bool {
+  cross = other.re * @im - other.im * @re
+  if cross == 0.0 { @dot(other) > 0.0 } else { cross > 0.0 }
+}
+
+fn Complex.dot(self, other: Complex) -> F64 { @re * other.re + @im * other.im }
+
+fn Complex.norm_squared(self) -> F64 { @dot(self) }
 
 fn Complex.times(self, other: Complex) -> Complex {
   Complex { re: @re * other.re - @im * other.im, im: @re * other.im + @im * other.re }

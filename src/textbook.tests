@@ -1,6 +1,7 @@
 // A plain model of reflection, by the characteristic matrices of the textbooks. It shares no code
 // and no method with the optics module.
 import math { tau }
+import ./recipe { Recipe }
 
 // Each film is an index and a thickness in nanometers, from the glass outward.
 pub fn reflectance(glass_index: F64, films: [(F64, F64)], wavelength: F64) -> F64 {
@@ -18,4 +19,26 @@ pub fn reflectance(glass_index: F64, films: [(F64, F64)], wavelength: F64) -> F6
   }
 
   ((e - h).powi(2) + (ei - hi).powi(2)) / ((e + h).powi(2) + (ei + hi).powi(2))
+}
+
+pub fn percent(design: Recipe, nanometers: [F64], wavelength: Int) -> F64 {
+  var films = List<(F64, F64)>()
+  for at, layer in design.layers {
+    films.push((design.materials[layer.material].index, nanometers[at]))
+  }
+
+  100.0 * reflectance(design.glass_index, films, F64(wavelength))
+}
+
+// Whether one lens, with exactly these thicknesses, is good.
+pub fn is_in_tolerance(design: Recipe, nanometers: [F64]) -> Bool {
+  for band in design.tolerance {
+    for wavelength in band.from_nm..=band.to_nm {
+      if (wavelength - band.from_nm) % band.step_nm != 0 and wavelength != band.to_nm { continue }
+      reflected = percent(design, nanometers, wavelength)
+      if not (band.min_percent <= reflected <= band.max_percent) { return false }
+    }
+  }
+
+  true
 }

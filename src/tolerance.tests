@@ -1,0 +1,104 @@
+import ./recipe { Band }
+import ./samples
+import ./textbook
+
+// One film that reflects nothing at 600 nm when it's 100 nm thick, and 14.8% at 0 and 200 nm.
+fn single_film(band: Band) -> Recipe {
+  design = samples.parsed("""
+    \{"glass_index": 2.25, "materials": \{"A": \{"index": 1.5, "nm_per_second": 1}},
+     "layers": [\{"material": "A", "nm": 100}], "tolerance": [\{"from_nm": 600, "to_nm": 600}]}
+    """)
+
+  Recipe { ..design, tolerance: [band] }
+}
+
+test "the example meets its tolerance, but not with a layer that may be 5 nm out" {
+  design = samples.antireflection()
+  var ranges = samples.as_designed(design)
+  expect is_met(design, ranges)
+  ranges[2].high += 5
+  expect not is_met(design, ranges)
+}
+
+test "one color in a later band is enough to fail" {
+  var design = samples.antireflection()
+  design.tolerance.push(Band { from_nm: 600, to_nm: 720, step_nm: 50, max_percent: 0.15 })
+  expect not is_met(design, samples.as_designed(design))
+}
+
+test "a range fails if only a thickness inside it does" {
+  design = single_film(Band { from_nm: 600, to_nm: 600, min_percent: 0.01 })
+  for nm in [Nm(90), 115, 140] { expect is_met(design, [Range.exactly(nm)]) }
+
+  expect not is_met(design, [Range { low: 90, high: 140 }])
+}
+
+test "either end of a range can fail it" {
+  design = single_film(Band { from_nm: 600, to_nm: 600, max_percent: 0.1 })
+  expect is_met(design, [Range { low: 96, high: 104 }])
+  expect not is_met(design, [Range { low: 95, high: 104 }])
+  expect not is_met(design, [Range { low: 96, high: 105 }])
+}
+
+test "a perfect mirror is within a limit of 100%" {
+  var design = single_film(Band { from_nm: 590, to_nm: 610, step_nm: 1, min_percent: 99.0 })
+  design.materials["B"] = recipe.Material { index: 3.0, nm_per_second: 1 }
+  for _ in 0..60 {
+    design.layers.push(recipe.Layer { material: "B", nm: 50 })
+    design.layers.push(recipe.Layer { material: "A", nm: 100 })
+  }
+
+  expect is_met(design, samples.as_designed(design))
+}
+
+// What the example reflects at every combination of the ends of its six ranges.
+fn corner_percents(ranges: [Range], wavelength: Int) -> List<F64> {
+  design = samples.antireflection()
+  List.filled_by(64, corner => {
+    nanometers = List.filled_by(6, at => {
+      F64(if ((corner >> at) & 1) == 1 { ranges[at].high } else { ranges[at].low })
+    })
+
+    textbook.percent(design, nanometers, wavelength)
+  })
+}
+
+type LayerIndex = Int where 0 <= it < 6
+
+test "every combination of the ends of two ranges is tested" (
+  doubts: [(LayerIndex, u8); 2],
+  color: u8,
+) {
+  design = samples.antireflection()
+  var ranges = samples.as_designed(design)
+  for (at, width) in doubts { ranges[at].high += Nm.units(Int(width) * 20) }
+
+  tested = tested_percents(design, ranges, 420 + Int(color))
+  for corner in corner_percents(ranges, 420 + Int(color)) {
+    expect tested.any(percent => (percent - corner).abs() < 1e-9)
+  }
+}
+
+test "with every layer in doubt, the brightest of the 64 combinations is still found" {
+  design = samples.antireflection()
+  doubt = each(Nm.units(300), Nm(1), Nm(3))
+  ranges = design.layers.map(layer => Range { low: layer.nm - doubt, high: layer.nm + doubt })
+  for wavelength in design.tolerance[0].wavelengths() {
+    tested = tested_percents(design, ranges, wavelength)
+    for corner in corner_percents(ranges, wavelength) {
+      expect tested.any(percent => percent > corner - 1e-9)
+    }
+  }
+}
+
+test "where a coating reflects strongly, the dimmest combination is found too" {
+  design = samples.antireflection()
+  quarter_waves = [Nm(58), 94, 58, 94, 58, 10]
+  ranges = quarter_waves.map(nm => Range { low: nm - 1, high: nm + 1 })
+  for wavelength in 450..=700 by 10 {
+    tested = tested_percents(design, ranges, wavelength)
+    for corner in corner_percents(ranges, wavelength) {
+      expect tested.any(percent => percent < corner + 1e-9)
+    }
+  }
+}
