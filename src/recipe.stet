@@ -1,7 +1,7 @@
 // A coating's design, as the shop writes it. Reading one checks every rule that's stated here.
 import json { Json }
 import ./optics { Film, Stack }
-import ./thickness { Amount }
+import ./thickness { Amount, Range }
 
 pub data Recipe {
   glass_index: Index,
@@ -45,6 +45,9 @@ pub fn parse(source: [u8]) -> Recipe { json.decode_strict<Recipe>(source) }
 pub fn Recipe.material_of(self, at: Int) -> Material {
   @materials.get(@layers[at].material) else panic("a recipe lists each layer's material")
 }
+
+// The thicknesses of a run in which nothing goes wrong.
+pub fn Recipe.as_designed(self) -> List<Range> { @layers.map(layer => Range.exactly(layer.nm)) }
 
 // The coating that this recipe's materials make at the given thicknesses.
 pub fn Recipe.stack(self, nanometers: [F64]) -> Stack {

@@ -1,6 +1,5 @@
 // Recipes that several modules' tests use.
 import ./recipe { Recipe }
-import ./thickness { Range }
 
 pub const antireflection_json: [u8] = embed "../examples/antireflection.json"
 
@@ -8,8 +7,4 @@ pub fn antireflection() -> Recipe { parsed(antireflection_json) }
 
 pub fn parsed(source: [u8]) -> Recipe {
   recipe.parse(source) catch e { panic("a sample recipe is valid: {e}") }
-}
-
-pub fn as_designed(design: Recipe) -> List<Range> {
-  design.layers.map(layer => Range.exactly(layer.nm))
 }

@@ -14,7 +14,7 @@ fn single_film(band: Band) -> Recipe {
 
 test "the example meets its tolerance, but not with a layer that may be 5 nm out" {
   design = samples.antireflection()
-  var ranges = samples.as_designed(design)
+  var ranges = design.as_designed()
   expect is_met(design, ranges)
   ranges[2].high += 5
   expect not is_met(design, ranges)
@@ -23,7 +23,7 @@ test "the example meets its tolerance, but not with a layer that may be 5 nm out
 test "one color in a later band is enough to fail" {
   var design = samples.antireflection()
   design.tolerance.push(Band { from_nm: 600, to_nm: 720, step_nm: 50, max_percent: 0.15 })
-  expect not is_met(design, samples.as_designed(design))
+  expect not is_met(design, design.as_designed())
 }
 
 test "a range fails if only a thickness inside it does" {
@@ -48,7 +48,7 @@ test "a perfect mirror is within a limit of 100%" {
     design.layers.push(recipe.Layer { material: "A", nm: 100 })
   }
 
-  expect is_met(design, samples.as_designed(design))
+  expect is_met(design, design.as_designed())
 }
 
 // What the example reflects at every combination of the ends of its six ranges.
@@ -70,7 +70,7 @@ test "every combination of the ends of two ranges is tested" (
   color: u8,
 ) {
   design = samples.antireflection()
-  var ranges = samples.as_designed(design)
+  var ranges = design.as_designed()
   for (at, width) in doubts { ranges[at].high += Nm.units(Int(width) * 20) }
 
   tested = tested_percents(design, ranges, 420 + Int(color))
