@@ -11,6 +11,8 @@ pub data Range { low: Nm, high: Nm } where 0 <= low <= high
 
 pub fn Range.exactly(nm: Amount) -> Range { Range { low: nm, high: nm } }
 
+pub fn Range.plus(self, nm: Amount) -> Range { Range { low: @low + nm, high: @high + nm } }
+
 pub fn Range.is_exact(self) -> Bool { @low == @high }
 
 pub fn Range.middle(self) -> F64 { (F64(@low) + F64(@high)) / 2.0 }

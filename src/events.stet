@@ -1,0 +1,20 @@
+// All that can happen to a run after it's created. The journal is a list of these.
+import ./exposure { Exposure }
+import ./thickness { Amount, Range }
+
+pub type Event =
+  | exposure(Exposure)     // The chamber may deposit, from now on.
+  | reading(Reading)       // That exposure is over, and was measured.
+  | finished(Layer)        // The layer will get no more material.
+  | interrupted(Layer)     // An exposure's reading was lost, so the layer is only bounded.
+  | rescue(Rescue)         // This recipe replaces the old one, for what's still to come.
+  | strip(Recommendation)  // No rescue was found.
+
+pub data Reading { step: Int, growth: Amount }
+pub data Layer { layer: Int, thickness: Range }
+
+// What's still to be deposited: first the rest of the current layer, and then each later one.
+pub type Plan = List<Amount>
+
+pub data Rescue { revision: Int, remaining: Plan }
+pub data Recommendation { closest: Plan }

@@ -1,0 +1,154 @@
+// What's known about one batch of lenses. Events are the only way to change it, whether they're new
+// or are replayed from the journal.
+import ./events { Event, Layer, Plan }
+import ./exposure { Exposure, Seconds }
+import ./recipe { Recipe }
+import ./thickness { Amount, Nm, Range }
+
+pub type Phase =
+  | ready                     // The shutter is closed, and all growth is accounted for.
+  | exposing(Exposure)        // The chamber may be depositing, or may have.
+  | interrupted(Amount)       // Up to this much grew unrecorded, and nothing is decided yet.
+  | condemned(closest: Plan)  // The lenses should be stripped.
+  | complete
+
+pub type Run {
+  pub readonly design: Recipe,
+  pub readonly finished: List<Range> = [],
+  pub readonly current: Range = Range.exactly(0),  // the first layer that isn't finished
+  pub readonly remaining: Plan,
+  pub readonly phase: Phase = :ready,
+  pub readonly revision: Int = 0,
+  pub readonly last_step: Int = 0,
+  pub readonly last_step_read: Int = 0,
+}
+  claim @finished.size + @remaining.size == @design.layers.size
+  claim (@phase is :complete) == @remaining.is_empty()
+  claim if @phase is :exposing(open) { open.limit == @remaining[0] }
+
+  // A finished layer is never altered.
+  claim every method {
+    old @finished.size <= @finished.size and @finished[..old @finished.size] == old @finished
+  }
+
+// The event doesn't follow from those before it.
+pub data OutOfOrder {}
+
+pub fn Run.new(take design: Recipe) -> Run {
+  claim result.outlook() == result.design.as_designed()
+
+  Run { remaining: design.layers.map(layer => layer.nm), design }
+}
+
+pub fn Run.layer_number(self) -> Int { @finished.size + 1 }
+
+// The current layer's thickness, with all that an exposure may have added since the last reading.
+pub fn Run.bounded_layer(self) -> Layer {
+  unrecorded: Nm = if @phase is :exposing(open) { open.most_growth() } else { 0 }
+  Layer {
+    layer: @layer_number(),
+    thickness: Range { ..@current, high: @current.high + unrecorded },
+  }
+}
+
+pub fn Run.next_exposure(self, seconds: Seconds) -> Exposure {
+  require @phase is :ready
+
+  Exposure {
+    step: @last_step + 1,
+    revision: @revision,
+    layer: @layer_number(),
+    material: @design.layers[@finished.size].material,
+    nm_per_second: @design.material_of(@finished.size).nm_per_second,
+    seconds,
+    limit: @remaining[0],
+  }
+}
+
+// Each layer's thickness in the end, if the recipe that's in force is followed.
+pub fn Run.outlook(self) -> List<Range> { @outlook_with(@remaining) }
+
+pub fn Run.outlook_with(self, plan: [Amount]) -> List<Range> {
+  require plan.size == @remaining.size
+
+  claim result.size == @design.layers.size
+  claim result[..@finished.size] == @finished
+  claim every at, nm in plan {
+    result[@finished.size + at].low == nm + if at == 0 { @current.low } else { 0 }
+      and result[@finished.size + at].high == nm + if at == 0 { @current.high } else { 0 }
+  }
+
+  @finished + List.filled_by(plan.size, at => {
+    if at == 0 { @current.plus(plan[0]) } else { Range.exactly(plan[at]) }
+  })
+}
+
+// Whether the event may come next.
+pub fn Run.allows(self, event: Event) -> Bool {
+  match event {
+    :exposure(open) =>
+      @phase is :ready and @remaining[0] > 0 and open == @next_exposure(open.seconds)
+    :reading(reading) => @phase is :exposing(open)
+      and reading.step == open.step
+      and reading.growth <= open.most_growth()
+    :finished(layer) => @phase is :ready and @remaining[0] == 0 and layer == @bounded_layer()
+    :interrupted(layer) => @phase is :exposing(_) and layer == @bounded_layer()
+    :rescue(rescue) => @phase is :interrupted(_)
+      and rescue.revision == @revision + 1
+      and rescue.remaining.size == @remaining.size
+    :strip(advice) => @phase is :interrupted(_) and advice.closest.size == @remaining.size
+  }
+}
+
+pub fn Run.apply(edit self, event: Event) {
+  claim succeeds == (old self).allows(event)
+  claim if fails { identical(self, old self) }
+  claim identical(@design, old @design)
+
+  // Material only goes to the first unfinished layer, by the latest recipe that was applied.
+  claim if succeeds and event is :exposure(open) {
+    open.layer == @finished.size + 1 and open.revision == @revision and open.limit == @remaining[0]
+  }
+
+  // A lost reading stops all deposition until a rescue, and a strip stops it for good.
+  claim if succeeds and old @phase is :exposing(_) { event is :reading(_) | :interrupted(_) }
+  claim if succeeds and event is :interrupted(_) { @phase is :interrupted(_) }
+  claim if succeeds and old @phase is :interrupted(_) { event is :rescue(_) | :strip(_) }
+  claim if succeeds and event is :strip(_) { @phase is :condemned(_) }
+  claim if old @phase is :condemned(_) | :complete { fails }
+
+  // The bound covers an exposure that deposited nothing, or all that it could.
+  claim if succeeds and event is :interrupted(_) and old @phase is :exposing(open) {
+    @current.low == old @current.low and @current.high == old @current.high + open.most_growth()
+  }
+
+  // Unless it's interrupted again, a run ends at just the thicknesses that its rescue was tested
+  // on.
+  claim if succeeds and event is :rescue(rescue) {
+    @outlook() == (old self).outlook_with(rescue.remaining)
+  }
+
+  claim if event is not :interrupted(_) | :rescue(_) { @outlook() == (old self).outlook() }
+
+  if not @allows(event) { fail OutOfOrder {} }
+  match event {
+    :exposure(open) => (@phase, @last_step) = (:exposing(open), open.step)
+    :reading(reading) => {
+      @current = @current.plus(reading.growth)
+      @remaining[0] -= reading.growth
+      (@phase, @last_step_read) = (:ready, reading.step)
+    }
+    :finished(layer) => {
+      @finished.push(layer.thickness)
+      @remaining.remove(0)
+      @current = Range.exactly(0)
+      if @remaining.is_empty() { @phase = :complete }
+    }
+    :interrupted(layer) => {
+      @phase = :interrupted(layer.thickness.high - @current.high)
+      @current = layer.thickness
+    }
+    :rescue(rescue) => (@phase, @revision, @remaining) = (:ready, rescue.revision, rescue.remaining)
+    :strip(advice) => @phase = :condemned(advice.closest)
+  }
+}
