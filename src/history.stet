@@ -1,0 +1,82 @@
+// The journal's format. Each line is a checksum and a JSON record, and the first is the header. A
+// checksum also covers the lines before it, so a line can't be dropped or moved unnoticed.
+import crc
+import json { Json }
+import ./events { Event }
+import ./recipe { Recipe }
+import ./run { Run }
+
+pub type RunId = Text where it.size == 32 and it.bytes.all(byte => byte is '0'..='9' | 'a'..='f')
+
+pub data Header { run: RunId, at: Moment, recipe: Recipe }
+pub data Entry { at: Moment, event: Event }
+
+Header is Json { is_saved = true }
+Entry is Json { is_saved = true }
+
+pub data History {
+  header: Header,
+  entries: List<Entry>,
+  run: Run,       // what the entries add up to
+  checksum: u32,  // of the last whole line
+  size: Size,     // where that line ends. Anything further is a torn write.
+}
+
+pub data Damaged { line_number: Int }
+
+pub data Line { text: Text, checksum: u32 }
+
+pub fn Header.line(self) -> Line { seal(0, json.encode(self)) }
+
+pub fn Entry.line(self, previous_checksum: u32) -> Line {
+  seal(previous_checksum, json.encode(self))
+}
+
+fn seal(previous_checksum: u32, record: Str) -> Line {
+  checksum = crc.crc32c(previous_checksum, record)
+  Line { text: "{Int(checksum).hex(8)} {record}\n", checksum }
+}
+
+type Unsealed { record: [u8], checksum: u32, size: Size }
+
+// Returns the first line of `bytes`, if it's whole.
+fn unseal(previous_checksum: u32, bytes: [u8]) -> Unsealed? {
+  end = try bytes.find('\n')
+  (stated, some(record)) = bytes[..end].cut(' ') else return none
+  checksum = crc.crc32c(previous_checksum, record)
+  if stated != Int(checksum).hex(8).bytes { return none }
+  Unsealed { record, checksum, size: end + 1 }
+}
+
+// Each line is synced before the next is written, so a crash can tear only the last. The header is
+// saved whole or not at all. A bad line anywhere else is damage, and is never skipped.
+pub fn replay(bytes: [u8]) -> History {
+  claim if succeeds { result.size <= bytes.size }
+
+  first = unseal(0, bytes) else fail Damaged { line_number: 1 }
+  header = json.decode_saved<Header>(first.record) catch _ { fail Damaged { line_number: 1 } }
+  var history = History {
+    run: Run.new(header.recipe),
+    header,
+    entries: [],
+    checksum: first.checksum,
+    size: first.size,
+  }
+
+  while unseal(history.checksum, bytes[history.size..]) is some(line) {
+    history.add(line) catch _ { fail history.damage_at_next_line() }
+  }
+
+  rest = bytes[history.size..]
+  if rest.find('\n') is some(end) and end + 1 < rest.size { fail history.damage_at_next_line() }
+  history
+}
+
+fn History.add(edit self, line: Unsealed) {
+  entry = json.decode_saved<Entry>(line.record)
+  @run.apply(entry.event)
+  @entries.push(entry)
+  (@checksum, @size) = (line.checksum, @size + line.size)
+}
+
+fn History.damage_at_next_line(self) -> Damaged { Damaged { line_number: @entries.size + 2 } }

@@ -1,0 +1,86 @@
+import ./events { Reading, Rescue }
+import ./samples
+
+fn header() -> Header {
+  Header {
+    run: "0123456789abcdef0123456789abcdef",
+    at: Moment.epoch(),
+    recipe: samples.antireflection(),
+  }
+}
+
+// A layer that's interrupted, rescued and finished.
+fn story() -> List<Event> {
+  var run = Run.new(samples.antireflection()), told = List<Event>()
+  for step in 0..6 {
+    event: Event = match step {
+      0 | 3 => :exposure(run.next_exposure(2))
+      1 => :interrupted(run.bounded_layer())
+      2 => :rescue(Rescue { revision: 1, remaining: [0.5, 39, 49, 21, 35, 104] })
+      4 => :reading(Reading { step: 2, growth: 0.5 })
+      else => :finished(run.bounded_layer())
+    }
+
+    run.apply(event) catch _ { panic("the story is in order") }
+    told.push(event)
+  }
+
+  told
+}
+
+fn lines_of(told: [Event]) -> List<Text> {
+  var line = header().line()
+  var lines: List<Text> = [line.text]
+  for event in told {
+    line = Entry { at: Moment.epoch(), event }.line(line.checksum)
+    lines.push(line.text)
+  }
+
+  lines
+}
+
+test "a journal reads back as it was written" {
+  text = lines_of(story()).join("")
+  history = replay(text)
+  expect history.header == header() and history.entries.map(entry => entry.event) == story()
+  expect history.size == text.size and history.run.finished[0].describe() == "0.500 to 1.160"
+}
+
+test "a journal that's cut anywhere keeps each whole line" {
+  lines = lines_of(story())
+  text = lines.join("")
+  for size in lines[0].size..=text.size {
+    history = replay(text[..size])
+    whole = text[..size].count("\n")
+    expect history.entries.size == whole - 1 and history.size == lines[..whole].join("").size
+  }
+
+  expect replay(text[..lines[0].size - 1]) fails Damaged { line_number: 1 }
+}
+
+test "a changed byte is damage, unless it may be a torn last line" (position: u16, flip: u8) {
+  lines = lines_of(story())
+  var bytes = copy lines.join("").bytes
+  at = Int(position) % lines[..5].join("").size
+  line_number = bytes[..at].count(byte => byte == '\n') + 1
+  bytes[at] ^= max(flip, 1)
+  expect replay(bytes) fails damage and damage.line_number == line_number
+}
+
+test "a last line with a hole in it is torn" {
+  var bytes = copy lines_of(story()).join("").bytes
+  bytes[bytes.size - 20] = 0
+  expect replay(bytes).entries.size == 5
+}
+
+test "lines that were dropped or swapped are damage" {
+  var dropped = lines_of(story()), swapped = lines_of(story())
+  dropped.remove_range(1, 3)
+  swapped.swap(1, 2)
+  expect replay(dropped.join("")) fails Damaged { line_number: 2 }
+  expect replay(swapped.join("")) fails Damaged { line_number: 2 }
+}
+
+test "a whole line that breaks the run's rules is damage, even at the end" {
+  expect replay(lines_of(story() + [story()[3]]).join("")) fails Damaged { line_number: 8 }
+}
