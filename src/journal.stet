@@ -1,0 +1,91 @@
+// A run's folder, and the journal in it. This is the only code that writes there.
+import io
+import ./events { Event }
+import ./history { Entry, Header, History, RunId }
+import ./run { Run }
+import ./tolerance
+
+// Only one controller at a time has a run's journal open. `run` never gets ahead of the disk.
+pub unique type Journal {
+  pub readonly id: RunId,
+  pub readonly run: Run,
+  checksum: u32,
+  log: io.Appender,
+  lock: io.Lock,
+}
+
+pub table Refusal  | message: Str {
+  exists           | "there's already a run in that folder"
+  busy             | "another controller is working on that run"
+  out_of_tolerance | "that rescue doesn't meet the tolerance"
+}
+
+// Long enough to outlast a command that's only reading.
+const lock_wait = 2s
+
+fn file_in(folder: Path) -> Path { "{folder}/journal" }
+
+pub fn create(folder: Path, header: Header) {
+  io.make_folders(folder)
+  io.save_new(file_in(folder), header.line().text) catch io.Error { reason: :exists, .. } {
+    fail Refusal.exists
+  }
+}
+
+pub data Snapshot { history: History, has_controller: Bool }
+
+// Reads a run without disturbing its controller, if it has one.
+pub fn read(folder: Path) -> Snapshot {
+  _lock = io.lock("{folder}/", 0s, shared: true) catch io.Error { reason: :busy, .. } {
+    return Snapshot { history: history.replay(io.read(file_in(folder))), has_controller: true }
+  }
+
+  Snapshot { history: history.replay(io.read(file_in(folder))), has_controller: false }
+}
+
+pub fn Journal.open(folder: Path) -> Journal {
+  // The system releases the lock however this process ends, so a crash doesn't leave it stale.
+  lock = io.lock("{folder}/", lock_wait) catch io.Error { reason: :busy, .. } { fail Refusal.busy }
+  bytes = io.read(file_in(folder))
+  History { header, entries, run, checksum, size } = history.replay(bytes)
+  if size < bytes.size {
+    name = "torn-line-{entries.size + 2}"
+    io.save("{folder}/{name}", bytes[size..])
+    Log.line("coat: the journal's last line was torn, and is set aside as {name}")
+  }
+
+  // After a failed sync, Linux may still serve bytes that no later sync will save. So what was read
+  // is only known to be durable once it's in a new file.
+  io.save(file_in(folder), bytes[..size])
+  Journal { id: header.run, run, checksum, log: io.open_appender(file_in(folder)), lock }
+}
+
+// Makes the event durable, and only then applies it.
+pub fn Journal.record(edit self, event: Event) {
+  claim before io.Appender.add(_, _) { (old @run).allows(event) }
+
+  // A rescue is never written unless it meets tolerance over all that the lenses may be.
+  claim before io.Appender.add(_, _) {
+    if event is :rescue(rescue) {
+      tolerance.is_met(old @run.design, (old @run).outlook_with(rescue.remaining))
+    }
+  }
+
+  claim if succeeds { io.Appender.add returned _ }
+  claim after io.Appender.add(_, _) returned _ {
+    if succeeds { io.Appender.sync returned _ }
+  }
+
+  claim if fails { identical(@run, old @run) }
+
+  var next = copy @run
+  next.apply(event)
+  if event is :rescue(_) and not tolerance.is_met(next.design, next.outlook()) {
+    fail Refusal.out_of_tolerance
+  }
+
+  line = Entry { at: Clock.now(), event }.line(@checksum)
+  @log.add(line.text)
+  @log.sync()
+  (@run, @checksum) = (next, line.checksum)
+}

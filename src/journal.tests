@@ -1,0 +1,73 @@
+import system { FakeDisk, FakeLog }
+import ./events { Rescue }
+import ./samples
+
+with Fs, Disk, FileInfo, FileControl = FakeDisk.new(), Log = FakeLog.new()
+
+fn create_example() {
+  id = "0123456789abcdef0123456789abcdef"
+  create("run", Header { run: id, at: Clock.now(), recipe: samples.antireflection() })
+}
+
+// Records an exposure of one second, whose reading is lost.
+fn interrupt(edit journal: Journal) {
+  journal.record(:exposure(journal.run.next_exposure(1)))
+  journal.record(:interrupted(journal.run.bounded_layer()))
+}
+
+test "a run is never replaced by a new one" {
+  create_example()
+  expect create_example() fails Refusal.exists
+}
+
+test "a second controller is refused, and a reader isn't" {
+  create_example()
+  expect not read("run").has_controller
+  var journal = Journal.open("run")
+  expect Journal.open("run") fails Refusal.busy
+  interrupt(edit journal)
+  expect read("run").has_controller and read("run").history.run == journal.run
+}
+
+test "a rescue that's out of tolerance isn't written" {
+  create_example()
+  var journal = Journal.open("run")
+  interrupt(edit journal)
+  before = io.read("run/journal")
+  bad = Rescue { revision: 1, remaining: [20, 39.1, 49.1, 21.1, 35.5, 104.7] }
+  expect journal.record(:rescue(bad)) fails Refusal.out_of_tolerance
+  expect io.read("run/journal") == before and journal.run.revision == 0
+}
+
+test "a rescue is in force only if it's on the disk, whenever the power fails" {
+  create_example()
+  Fs.power_loss_after = each(0..30)
+  var revision = 0
+  {
+    var journal = Journal.open("run")
+    interrupt(edit journal)
+    good = Rescue { revision: 1, remaining: [13.5, 39.1, 49.1, 21.1, 35.5, 104.7] }
+    journal.record(:rescue(good))
+    revision = journal.run.revision
+  } catch io.Error(_) {}
+
+  Disk.restart(each(0..10))
+  expect Journal.open("run").run.revision >= revision
+}
+
+test "a torn line is set aside, and the journal goes on from the line before" {
+  create_example()
+  io.save("run/journal", concat([io.read("run/journal"), "1234abcd \{\"at"]))
+  var journal = Journal.open("run")
+  interrupt(edit journal)
+  expect io.read_text("run/torn-line-2") == `1234abcd {"at`
+  expect read("run").history.entries.size == 2
+}
+
+test "a damaged journal is left as it is" {
+  create_example()
+  damaged = concat([io.read("run/journal"), "not\na record\n"])
+  io.save("run/journal", damaged)
+  expect Journal.open("run") fails history.Damaged { line_number: 2 }
+  expect io.read("run/journal") == damaged
+}
