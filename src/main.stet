@@ -1,7 +1,10 @@
 // coat: runs a coating recipe in a simulated chamber, and rescues the run after a crash.
 import cli
+import codec
 import io
 import system
+import ./history { Header }
+import ./journal
 import ./recipe { Recipe }
 import ./report
 import ./tolerance
@@ -9,6 +12,9 @@ import ./tolerance
 // Coats lenses in a simulated chamber, and rescues a run that was interrupted.
 type Command =
   | check(recipe: cli.File)  // show what a recipe reflects
+  | new(run: cli.File, recipe: cli.File)  // start a journal in the folder RUN
+  | status(run: cli.File)  // show a run's layers, its recipe and what it will reflect
+  | history(run: cli.File)  // list all that has happened in a run
 
 Command is cli.Cli
 
@@ -16,6 +22,7 @@ table Exit         | code: u8 {
   ok               | 0
   out_of_tolerance | 1
   bad_recipe       | 2
+  fault            | 3
 }
 
 type BadRecipe { reason: Text }
@@ -30,18 +37,55 @@ fn check_recipe(design: Recipe) -> Exit {
   if tolerance.is_met(design, design.as_designed()) { :ok } else { :out_of_tolerance }
 }
 
+fn create_run(folder: Path, design: Recipe) -> Exit {
+  if not tolerance.is_met(design, design.as_designed()) {
+    return complain(:out_of_tolerance, "the recipe doesn't meet its own tolerance")
+  }
+
+  journal.create(folder, Header {
+    run: codec.hex(Random.bytes(16)),
+    at: Clock.now(),
+    recipe: design,
+  })
+
+  :ok
+}
+
+fn show_status(folder: Path) -> Exit {
+  snapshot = journal.read(folder)
+  print(report.status(snapshot.history.run, snapshot.has_controller))
+}
+
+fn print(text: Str) -> Exit {
+  Stdout.write(text)
+  :ok
+}
+
 fn perform(command: Command) -> Exit {
   match command {
     :check(file) => check_recipe(read_recipe(file))
+    :new(folder, file) => create_run(folder.path(), read_recipe(file))
+    :status(folder) => show_status(folder.path())
+    :history(folder) => print(report.timeline(journal.read(folder.path()).history))
   }
 }
 
-fn complain(exit: Exit, message: Str) -> u8 {
-  io.report(exit.code, "coat: {system.unquoted_line(message)}")
+fn complain(exit: Exit, message: Str) -> Exit {
+  Log.line("coat: {system.unquoted_line(message)}")
+  exit
 }
 
 fn main() -> u8 {
   command = cli.read<Command>("coat") catch e { return cli.report(e) }
-  exit = perform(command) catch e { return complain(:bad_recipe, e.reason) }
+  exit = perform(command) catch e {
+    match e {
+      BadRecipe(bad) => complain(:bad_recipe, bad.reason)
+      io.Error(cause) => complain(:fault, "{cause}")
+      journal.Refusal(refusal) => complain(:fault, refusal.message)
+      history.Damaged(damage) =>
+        complain(:fault, "the journal is damaged at line {damage.line_number}")
+    }
+  }
+
   exit.code
 }

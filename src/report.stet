@@ -1,6 +1,9 @@
 // The text that the commands print.
 import unicode
+import ./events { Event }
+import ./history { History }
 import ./recipe { Recipe }
+import ./run { Run }
 import ./thickness { Range }
 import ./tolerance
 
@@ -28,4 +31,79 @@ fn describe_percents(percents: [F64]) -> Text {
   sorted = percents.sorted_by(percent => percent)
   (least, most) = (sorted[0].to_fixed(4), sorted[sorted.size - 1].to_fixed(4))
   if least == most { least } else { "{least} to {most}" }
+}
+
+// Where a run stands, each layer's thickness, and what the finished lenses will reflect.
+pub fn status(run: Run, has_controller: Bool) -> Text {
+  heading = "{headline(run, has_controller)}\n\n"
+  match run.phase {
+    :ready | :complete => heading + prospects(run, run.remaining)
+    :condemned(closest) => heading + prospects(run, closest)
+    :exposing(_) if has_controller => heading + prospects(run, run.remaining)
+    // The old recipe no longer says how the lenses will end up.
+    :exposing(_) | :interrupted(_) => heading + unicode.format_table(deposits(run), layer_columns)
+  }
+}
+
+fn headline(run: Run, has_controller: Bool) -> Text {
+  place = "layer {run.layer_number()} of {run.design.layers.size}"
+  following = if run.revision == 0 { "the original recipe" } else { "revision {run.revision}" }
+  match run.phase {
+    :complete => "Complete, by {following}."
+    :condemned(_) =>
+      "Strip the lenses. The closest plan that was found, below, misses the tolerance."
+    :ready | :exposing(_) if has_controller => "Running {place}, by {following}."
+    :ready => "Ready for {place}, by {following}."
+    :exposing(_) | :interrupted(_) => "Interrupted in {place}. No rescue has been decided yet."
+  }
+}
+
+const layer_columns: List<unicode.Align> = [:right, :left, :right, :right, :right]
+
+fn deposits(run: Run) -> List<List<Text>> {
+  var rows: List<List<Text>> = [["layer", "material", "designed nm", "deposited nm"]]
+  for at, layer in run.design.layers {
+    deposited: Text = if at < run.finished.size {
+      run.finished[at].describe()
+    } else if at == run.finished.size {
+      run.bounded_layer().thickness.describe()
+    } else {
+      "-"
+    }
+
+    rows.push(["{at + 1}", layer.material, "{layer.nm}", deposited])
+  }
+
+  rows
+}
+
+fn prospects(run: Run, plan: events.Plan) -> Text {
+  outlook = run.outlook_with(plan)
+  var rows = deposits(run)
+  rows[0].push("final nm")
+  for at, range in outlook { rows[at + 1].push(range.describe()) }
+
+  "{unicode.format_table(rows, layer_columns)}\n{spectrum(run.design, outlook)}"
+}
+
+// Every event of a run, a line for each.
+pub fn timeline(past: History) -> Text {
+  layers = past.header.recipe.layers.size.with_noun("layer", "layers")
+  var text = "{past.header.at}  run {past.header.run} created, with {layers}\n"
+  for entry in past.entries { text.add("{entry.at}  {describe(entry.event)}\n") }
+
+  text
+}
+
+pub fn describe(event: Event) -> Text {
+  match event {
+    :exposure(open) =>
+      "step {open.step}: {open.material} on layer {open.layer} for up to {open.seconds} s"
+    :reading(reading) => "step {reading.step}: grew {reading.growth} nm"
+    :finished(done) => "layer {done.layer} finished at {done.thickness.describe()} nm"
+    :interrupted(cut) => "layer {cut.layer} was interrupted at {cut.thickness.describe()} nm"
+    :rescue(rescue) =>
+      "rescued by revision {rescue.revision}: still to deposit {rescue.remaining} nm"
+    :strip(_) => "no rescue was found: strip the lenses"
+  }
 }
