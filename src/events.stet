@@ -1,4 +1,5 @@
 // All that can happen to a run after it's created. The journal is a list of these.
+import json { Json }
 import ./exposure { Exposure }
 import ./thickness { Amount, Range }
 
@@ -18,3 +19,5 @@ pub type Plan = List<Amount>
 
 pub data Rescue { revision: Int, remaining: Plan }
 pub data Recommendation { closest: Plan }
+
+pub Reading is Json

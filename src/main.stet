@@ -1,8 +1,11 @@
 // coat: runs a coating recipe in a simulated chamber, and rescues the run after a crash.
 import cli
 import codec
+import error
 import io
+import sockets
 import system
+import ./chamber { Speed }
 import ./history { Header }
 import ./journal
 import ./recipe { Recipe }
@@ -15,8 +18,15 @@ type Command =
   | new(run: cli.File, recipe: cli.File)  // start a journal in the folder RUN
   | status(run: cli.File)  // show a run's layers, its recipe and what it will reflect
   | history(run: cli.File)  // list all that has happened in a run
+  | chamber(chamber: cli.File, Simulation)  // simulate a chamber, with its lenses in a folder
+  | inspect(chamber: cli.File)  // show what's really on a simulated chamber's lenses
+
+data Simulation {
+  speed: Speed = 1,  // run N times faster than real time
+}
 
 Command is cli.Cli
+Simulation is cli.Cli
 
 table Exit         | code: u8 {
   ok               | 0
@@ -56,6 +66,12 @@ fn show_status(folder: Path) -> Exit {
   print(report.status(snapshot.history.run, snapshot.has_controller))
 }
 
+// Being told to stop is how a chamber is meant to end.
+fn simulate_chamber(folder: Path, speed: Speed) -> Exit {
+  _ = sockets.until_signal([:int, :term, :hup], 5s, () => chamber.serve(folder, speed))
+  :ok
+}
+
 fn print(text: Str) -> Exit {
   Stdout.write(text)
   :ok
@@ -67,6 +83,8 @@ fn perform(command: Command) -> Exit {
     :new(folder, file) => create_run(folder.path(), read_recipe(file))
     :status(folder) => show_status(folder.path())
     :history(folder) => print(report.timeline(journal.read(folder.path()).history))
+    :chamber(folder, simulation) => simulate_chamber(folder.path(), simulation.speed)
+    :inspect(folder) => print(report.coats(chamber.read_lenses(folder.path())))
   }
 }
 
@@ -81,6 +99,7 @@ fn main() -> u8 {
     match e {
       BadRecipe(bad) => complain(:bad_recipe, bad.reason)
       io.Error(cause) => complain(:fault, "{cause}")
+      error.Error(cause) => complain(:fault, "{cause}")
       journal.Refusal(refusal) => complain(:fault, refusal.message)
       history.Damaged(damage) =>
         complain(:fault, "the journal is damaged at line {damage.line_number}")

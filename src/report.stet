@@ -2,6 +2,7 @@
 import unicode
 import ./events { Event }
 import ./history { History }
+import ./lenses { Lenses }
 import ./recipe { Recipe }
 import ./run { Run }
 import ./thickness { Range }
@@ -106,4 +107,11 @@ pub fn describe(event: Event) -> Text {
       "rescued by revision {rescue.revision}: still to deposit {rescue.remaining} nm"
     :strip(_) => "no rescue was found: strip the lenses"
   }
+}
+
+pub fn coats(batch: Lenses) -> Text {
+  var rows: List<List<Text>> = [["layer", "material", "true nm"]]
+  for coat in batch.coats { rows.push(["{coat.layer}", coat.material, "{coat.nm}"]) }
+
+  unicode.format_table(rows, layer_columns)
 }

@@ -1,0 +1,75 @@
+// The simulated chamber. It's a process of its own, so that it outlives a controller that crashes,
+// and it keeps the lenses in a file, so that they outlive a power cut.
+import error
+import io
+import json
+import net
+import tasks
+import ./events { Reading }
+import ./exposure { max_drift_per_mille }
+import ./lenses { Drift, Lenses }
+import ./protocol { Channel, Greeting, Order }
+
+// How many times faster than real time the simulation runs.
+pub type Speed = Int where 1 <= it <= 1_000_000
+
+type Chamber { folder: Path, speed: Speed, lenses: Lenses }
+
+pub fn read_lenses(folder: Path) -> Lenses {
+  json.decode_saved<Lenses>(io.read("{folder}/lenses.json")) catch json.Error(e) {
+    fail error.other("the chamber's lenses.json is damaged: {e}")
+  }
+}
+
+fn save_lenses(folder: Path, batch: Lenses) { io.save("{folder}/lenses.json", json.encode(batch)) }
+
+// Serves one controller at a time, until it's canceled. So the last exposure of a controller that
+// died is over before the next is greeted.
+pub fn serve(folder: Path, speed: Speed) {
+  io.make_folders(folder)
+  _lock = io.lock("{folder}/", 0s) catch io.Error { reason: :busy, .. } {
+    fail error.other("that chamber is already running")
+  }
+
+  if not io.exists("{folder}/lenses.json") { save_lenses(folder, Lenses {}) }
+  var chamber = Chamber { folder, speed, lenses: read_lenses(folder) }
+  listener = net.listen_at(protocol.socket_in(folder))
+  while listener.next_client() is :ok(connection) {
+    var channel = Channel.new(take connection)
+
+    // A broken connection only ends that controller's turn. A broken disk ends the chamber.
+    chamber.obey(edit channel) catch error.Error(e) {
+      if not tasks.is_canceled() { Log.line("coat: the controller was dropped: {e}") }
+    }
+  }
+}
+
+fn Chamber.obey(edit self, edit channel: Channel) {
+  channel.send(Greeting { run: @lenses.run, last_step: @lenses.last_step })
+  while channel.receive<Order>() is some(order) {
+    if not @lenses.accepts(order) { fail error.other("its order was stale, or another run's") }
+    drift: Drift = Random.below(2 * max_drift_per_mille + 1) - max_drift_per_mille
+    full_ms = lenses.shutter_ms(order.exposure, drift)
+    open_ms = @hold_shutter_open(channel.connection, full_ms)
+    growth = lenses.growth_after(order.exposure, drift, open_ms)
+    @lenses.deposit(order, growth)
+    as_cleanup(() => save_lenses(@folder, @lenses))
+    if open_ms < full_ms { return }
+    channel.send(Reading { step: order.exposure.step, growth })
+  }
+}
+
+// Returns the simulated time that it was open for. A controller says nothing during an exposure, so
+// whatever the connection does is taken for a hang-up, and closes the shutter early.
+fn Chamber.hold_shutter_open(self, connection: net.Conn, full_ms: Size) -> Size {
+  opened = Clock.monotonic()
+  (_, timer) = tasks.race(
+    () => {
+      _ = connection.next() catch _ { none }
+    },
+    () => tasks.sleep(Duration.from_ms(full_ms) / @speed),
+  )
+
+  if timer is :woke { return full_ms }
+  min(((Clock.monotonic() - opened) * @speed).ms(), full_ms)
+}

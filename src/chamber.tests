@@ -1,0 +1,111 @@
+// These tests play a controller by hand, against the real chamber command.
+import server/scenarios { HostProcess, main_host, run_command, start_command, wait }
+import ./exposure { Exposure }
+import ./main
+
+with scenarios
+
+const our_run = "0123456789abcdef0123456789abcdef"
+
+// It asks for 10 nm in 10 s.
+fn order(step: Int, run_id: Str = our_run) -> Order {
+  exposure = Exposure {
+    step,
+    revision: 0,
+    layer: 1,
+    material: "A",
+    nm_per_second: 1,
+    seconds: 10,
+    limit: 99,
+  }
+
+  Order { run: run_id, exposure }
+}
+
+fn with_chamber(scene: fn(HostProcess)) {
+  scenarios.run(main.main, autostart: false, () => {
+    process = start_command("chamber bench")
+    wait(1s)
+    scene(process)
+  })
+}
+
+fn as_controller(act: fn(edit Channel, Greeting) fails error.Error) {
+  main_host()
+    .run_function(
+      () => {
+        var channel = Channel.new(net.connect_at("bench/socket"))
+        greeting = channel.receive<Greeting>() else panic("the chamber greets its controller")
+        act(edit channel, greeting)
+      } catch e {
+        panic("the connection failed: {e}")
+      }
+    )
+}
+
+fn true_thickness() -> F64 {
+  last_word = run_command("inspect bench").stdout.words().last() else ""
+  last_word.to_float() else panic("there's a coat")
+}
+
+test "a reading says what grew, and the lenses outlast the chamber" {
+  with_chamber(process => {
+    var grown = 0.0
+    as_controller((edit channel, greeting) => {
+      expect greeting == Greeting {}
+      channel.send(order(1))
+      grown = F64(channel.receive<Reading>()?.growth else 0)
+    })
+
+    expect 9.0 <= grown <= 11.0 and true_thickness() == grown
+    process.signal(:term)
+    expect process.wait_for_exit(1s) == 0
+    _ = start_command("chamber bench")
+    wait(1s)
+    as_controller((edit _, greeting) => {
+      expect greeting == Greeting { run: our_run, last_step: 1 }
+    })
+  })
+}
+
+test "the shutter closes early if the controller hangs up" {
+  with_chamber(_ => {
+    as_controller((edit channel, _) => {
+      channel.send(order(1))
+      _ = tasks.sleep(4s)
+    })
+
+    wait(1m)
+    expect 3.5 <= true_thickness() <= 4.5
+  })
+}
+
+test "the shutter closes by itself if the controller hangs" {
+  with_chamber(_ => {
+    as_controller((edit channel, _) => {
+      channel.send(order(1))
+      _ = tasks.sleep(5m)
+    })
+
+    expect 9.0 <= true_thickness() <= 11.0
+  })
+}
+
+test "a repeated order, or another run's, deposits nothing" {
+  with_chamber(_ => {
+    as_controller((edit channel, _) => {
+      channel.send(order(1))
+      expect channel.receive<Reading>() is not none
+      channel.send(each(order(1), order(2, "ffffffffffffffffffffffffffffffff")))
+      expect channel.receive<Reading>() is none
+    })
+
+    expect true_thickness() <= 11.0
+  })
+}
+
+test "a second chamber on the same lenses is refused" {
+  with_chamber(_ => {
+    expect run_command("chamber bench").stderr == "coat: that chamber is already running\n"
+  })
+}

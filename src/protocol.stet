@@ -1,0 +1,33 @@
+// What a controller and the chamber say to each other, as lines of JSON on a Unix socket. The
+// chamber sends a Greeting, and then answers each Order with a Reading once its shutter has closed.
+import error
+import json { Json }
+import net
+import streams
+import system
+import ./exposure { Exposure }
+import ./history { RunId }
+
+// Which run has coated the lenses, if any, and the last of its exposures that was carried out.
+pub data Greeting { run: RunId? = none, last_step: Int = 0 }
+
+pub data Order { run: RunId, exposure: Exposure }
+
+pub Greeting is Json
+pub Order is Json
+
+pub fn socket_in(chamber: Path) -> Path { "{chamber}/socket" }
+
+pub unique type Channel { pub readonly connection: net.Conn, lines: streams.LineReader }
+
+pub fn Channel.new(take connection: net.Conn) -> Channel {
+  Channel { connection, lines: streams.LineReader.new(system.no_limit) }
+}
+
+pub fn Channel.send<T: Json>(self, message: T) { @connection.add("{json.encode(message)}\n") }
+
+// Returns none if the other side has hung up.
+pub fn Channel.receive<T: Json + Owned>(edit self) -> T? {
+  if not @connection.next_line(edit @lines) { return none }
+  json.decode_strict<T>(@lines.line()) catch e { fail error.other("a message is malformed: {e}") }
+}
