@@ -1,9 +1,7 @@
 // An exposure is the controller's permission for the chamber to deposit. It's short, and it's saved
 // before it's sent, so the journal always limits how much can have grown without a reading.
-import ./recipe { Name, Rate }
+import ./recipe { Name, Rate, Seconds }
 import ./thickness { Amount, Nm }
-
-pub type Seconds = Int where 1 <= it <= 3600
 
 // The chamber closes its shutter after `seconds`, or once `limit` has grown, if that's sooner.
 pub data Exposure {

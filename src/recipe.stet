@@ -8,6 +8,7 @@ pub data Recipe {
   materials: Map<Name, Material>,
   layers: List<Layer>,  // from the glass outward
   tolerance: List<Band>,
+  readings: Readings = Readings {},
 }
   where layers.size > 0, "needs at least one layer",
     tolerance.size > 0, "needs at least one band of tolerance",
@@ -27,10 +28,15 @@ pub data Band {
   where from_nm <= to_nm, "from_nm is above to_nm",
     min_percent < max_percent, "min_percent has to be below max_percent"
 
+// The limits on the time between two readings.
+pub data Readings { shortest_seconds: Seconds = 1, longest_seconds: Seconds = 10 }
+  where shortest_seconds <= longest_seconds, "shortest_seconds is above longest_seconds"
+
 pub type Name = Text where is_name(it), "has to be one line of plain text"
 pub type Index = F64 where 1.0 <= it <= 10.0
 pub type Rate = Amount where it > 0
 pub type Wavelength = Int where 1 <= it <= 1_000_000
+pub type Seconds = Int where 1 <= it <= 3600
 pub type Percent = F64 where 0.0 <= it <= 100.0
 
 pub Recipe is Json
@@ -70,5 +76,7 @@ pub fn Band.wavelengths(self) -> List<Int> {
   steps = (@to_nm - @from_nm).ceil_div(@step_nm)
   List.filled_by(steps + 1, at => min(@from_nm + at * @step_nm, @to_nm))
 }
+
+pub fn Band.width(self) -> F64 { @max_percent - @min_percent }
 
 pub fn Band.allows(self, percent: F64) -> Bool { @min_percent <= percent <= @max_percent }

@@ -1,8 +1,8 @@
 // What's known about one batch of lenses. Events are the only way to change it, whether they're new
 // or are replayed from the journal.
 import ./events { Event, Layer, Plan }
-import ./exposure { Exposure, Seconds }
-import ./recipe { Recipe }
+import ./exposure { Exposure }
+import ./recipe { Recipe, Seconds }
 import ./thickness { Amount, Nm, Range }
 
 pub type Phase =

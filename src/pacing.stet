@@ -1,0 +1,41 @@
+// How often a layer's thickness is read. The more sensitive the layer, the less of its growth may
+// be at stake in a crash.
+import ./recipe { Seconds }
+import ./run { Run }
+import ./tolerance
+
+// How much of a band's width one lost reading may cost.
+const affordable_share = 0.25
+
+// The time between the current layer's readings.
+pub fn seconds_between_readings(run: Run) -> Seconds {
+  require run.phase is :ready
+
+  claim run.design.readings.shortest_seconds <= result <= run.design.readings.longest_seconds
+  claim result == run.design.readings.shortest_seconds or can_afford_to_lose(run, result)
+
+  limits = run.design.readings
+  var seconds: Seconds = limits.longest_seconds
+  while seconds > limits.shortest_seconds and not can_afford_to_lose(run, seconds) {
+    seconds = max(seconds * 3 / 4, limits.shortest_seconds)
+  }
+
+  seconds
+}
+
+// A rescue can center the layer's range on its target, which leaves half of the doubt on each side.
+fn can_afford_to_lose(run: Run, seconds: Seconds) -> Bool {
+  require run.phase is :ready
+
+  doubt = F64(run.next_exposure(seconds).most_growth()) / 2.0
+  intended = run.design.stack(run.outlook().map(range => range.middle()))
+  [-doubt, doubt].all(error => {
+    var mistaken = copy intended
+    mistaken.films[run.finished.size].nanometers += error
+    run.design.tolerance.all(band => band.wavelengths().all(wavelength => {
+      shift = tolerance.percent_reflected(mistaken, wavelength)
+        - tolerance.percent_reflected(intended, wavelength)
+      shift.abs() <= affordable_share * band.width()
+    }))
+  })
+}
