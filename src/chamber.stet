@@ -33,7 +33,7 @@ pub fn serve(folder: Path, speed: Speed) {
 
   if not io.exists("{folder}/lenses.json") { save_lenses(folder, Lenses {}) }
   var chamber = Chamber { folder, speed, lenses: read_lenses(folder) }
-  listener = net.listen_at(protocol.socket_in(folder))
+  listener = net.listen_at("{folder}/socket")
   while listener.next_client() is :ok(connection) {
     var channel = Channel.new(take connection)
 

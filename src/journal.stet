@@ -79,7 +79,10 @@ pub fn Journal.record(edit self, event: Event) {
   claim if fails { identical(@run, old @run) }
 
   var next = copy @run
-  next.apply(event)
+  next.apply(event) catch _ {
+    panic("the controller only records an event that may come next")
+  }
+
   if event is :rescue(_) and not tolerance.is_met(next.design, next.outlook()) {
     fail Refusal.out_of_tolerance
   }

@@ -6,8 +6,9 @@ import io
 import sockets
 import system
 import ./chamber { Speed }
+import ./controller
 import ./history { Header }
-import ./journal
+import ./journal { Journal }
 import ./recipe { Recipe }
 import ./report
 import ./tolerance
@@ -16,16 +17,22 @@ import ./tolerance
 type Command =
   | check(recipe: cli.File)  // show what a recipe reflects
   | new(run: cli.File, recipe: cli.File)  // start a journal in the folder RUN
+  | run(run: cli.File, Connection)  // deposit a run's layers, or carry on with them
   | status(run: cli.File)  // show a run's layers, its recipe and what it will reflect
   | history(run: cli.File)  // list all that has happened in a run
   | chamber(chamber: cli.File, Simulation)  // simulate a chamber, with its lenses in a folder
   | inspect(chamber: cli.File)  // show what's really on a simulated chamber's lenses
+
+data Connection {
+  chamber: cli.File,  // the chamber's folder
+}
 
 data Simulation {
   speed: Speed = 1,  // run N times faster than real time
 }
 
 Command is cli.Cli
+Connection is cli.Cli { chamber as "--chamber CHAMBER" }
 Simulation is cli.Cli
 
 table Exit         | code: u8 {
@@ -61,6 +68,13 @@ fn create_run(folder: Path, design: Recipe) -> Exit {
   :ok
 }
 
+fn coat_lenses(folder: Path, chamber_folder: Path) -> Exit {
+  var log = Journal.open(folder)
+  controller.coat(edit log, chamber_folder)
+  Console.print(report.headline(log.run, has_controller: false))
+  if log.run.phase is :complete { :ok } else { :fault }
+}
+
 fn show_status(folder: Path) -> Exit {
   snapshot = journal.read(folder)
   print(report.status(snapshot.history.run, snapshot.has_controller))
@@ -81,6 +95,7 @@ fn perform(command: Command) -> Exit {
   match command {
     :check(file) => check_recipe(read_recipe(file))
     :new(folder, file) => create_run(folder.path(), read_recipe(file))
+    :run(folder, connection) => coat_lenses(folder.path(), connection.chamber.path())
     :status(folder) => show_status(folder.path())
     :history(folder) => print(report.timeline(journal.read(folder.path()).history))
     :chamber(folder, simulation) => simulate_chamber(folder.path(), simulation.speed)
@@ -101,6 +116,7 @@ fn main() -> u8 {
       io.Error(cause) => complain(:fault, "{cause}")
       error.Error(cause) => complain(:fault, "{cause}")
       journal.Refusal(refusal) => complain(:fault, refusal.message)
+      controller.Mismatch(mismatch) => complain(:fault, mismatch.message)
       history.Damaged(damage) =>
         complain(:fault, "the journal is damaged at line {damage.line_number}")
     }

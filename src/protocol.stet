@@ -1,4 +1,4 @@
-// What a controller and the chamber say to each other, as lines of JSON on a Unix socket. The
+// What a controller and the chamber say to each other, as lines of JSON on CHAMBER/socket. The
 // chamber sends a Greeting, and then answers each Order with a Reading once its shutter has closed.
 import error
 import json { Json }
@@ -15,8 +15,6 @@ pub data Order { run: RunId, exposure: Exposure }
 
 pub Greeting is Json
 pub Order is Json
-
-pub fn socket_in(chamber: Path) -> Path { "{chamber}/socket" }
 
 pub unique type Channel { pub readonly connection: net.Conn, lines: streams.LineReader }
 

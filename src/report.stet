@@ -46,7 +46,7 @@ pub fn status(run: Run, has_controller: Bool) -> Text {
   }
 }
 
-fn headline(run: Run, has_controller: Bool) -> Text {
+pub fn headline(run: Run, has_controller: Bool) -> Text {
   place = "layer {run.layer_number()} of {run.design.layers.size}"
   following = if run.revision == 0 { "the original recipe" } else { "revision {run.revision}" }
   match run.phase {

@@ -1,0 +1,67 @@
+// Feeds a run's recipe to the chamber. It's the same after a crash as on a fresh start, since all
+// that it knows comes from the journal.
+import error
+import ./events { Event }
+import ./history { RunId }
+import ./journal { Journal }
+import ./link { Link }
+import ./pacing
+import ./protocol { Greeting }
+import ./report
+import ./run { Run }
+
+// Deposits until the run can go no further.
+pub fn coat(edit log: Journal, chamber: Path) {
+  if log.run.phase is :complete | :condemned(_) { return }
+  var connection = Link.connect(chamber)
+  if mismatch(connection.greeting, log.id, log.run) is some(reason) { fail reason }
+
+  recover(edit log)
+  while log.run.phase is :ready { deposit_layer(edit log, edit connection) }
+}
+
+pub table Mismatch | message: Str {
+  other_run        | "the lenses in that chamber belong to another run"
+  journal_behind   | "the chamber has done more than the journal records, so this may be an old copy"
+  lenses_behind    | "the chamber has done less than the journal records, so these are other lenses"
+}
+
+// Says why the journal doesn't describe the lenses in the chamber, if it doesn't.
+pub fn mismatch(greeting: Greeting, id: RunId, run: Run) -> Mismatch? {
+  // Every exposure that the chamber carried out is in the journal, and so is every one that was
+  // read.
+  claim (result is none)
+    == ((greeting.run is none or greeting.run == id)
+      and run.last_step_read <= greeting.last_step <= run.last_step)
+
+  if greeting.run is some(owner) and owner != id { return :other_run }
+  if greeting.last_step > run.last_step { return :journal_behind }
+  if greeting.last_step < run.last_step_read { return :lenses_behind }
+  none
+}
+
+// Accounts for an exposure whose reading was never saved.
+fn recover(edit log: Journal) {
+  if log.run.phase is :exposing(_) { announce(edit log, :interrupted(log.run.bounded_layer())) }
+}
+
+fn deposit_layer(edit log: Journal, edit connection: Link) {
+  seconds = pacing.seconds_between_readings(log.run)
+  while log.run.remaining[0] > 0 {
+    exposure = log.run.next_exposure(seconds)
+    log.record(:exposure(exposure))
+    reading = connection.expose(log.id, exposure)
+    if not log.run.allows(:reading(reading)) {
+      fail error.other("the chamber's reading doesn't fit the exposure that it was given")
+    }
+
+    log.record(:reading(reading))
+  }
+
+  announce(edit log, :finished(log.run.bounded_layer()))
+}
+
+fn announce(edit log: Journal, event: Event) {
+  log.record(event)
+  Console.print(report.describe(event))
+}

@@ -1,0 +1,77 @@
+import server/scenarios { CommandResult, read_file, run_command, start_command, wait, write_file }
+import ./samples
+import ./shop { check_lenses_are_good, check_rules, saved_history, true_lenses, with_run }
+
+with scenarios
+
+fn refusal(message: Str) -> CommandResult {
+  CommandResult { exit_code: 3, stderr: "coat: {message}\n" }
+}
+
+test "an undisturbed run deposits just the recipe, and running it again deposits nothing" {
+  with_run(samples.antireflection_json, _ => {
+    expect run_command(shop.coat) == CommandResult {
+      stdout: """
+        layer 1 finished at 13.700 nm
+        layer 2 finished at 39.100 nm
+        layer 3 finished at 49.100 nm
+        layer 4 finished at 21.100 nm
+        layer 5 finished at 35.500 nm
+        layer 6 finished at 104.700 nm
+        Complete, by the original recipe.
+
+        """,
+    }
+
+    check_lenses_are_good()
+    (journal_before, lenses_before) = (read_file("run/journal"), true_lenses())
+    expect run_command(shop.coat) == CommandResult { stdout: "Complete, by the original recipe.\n" }
+    expect read_file("run/journal") == journal_before and true_lenses() == lenses_before
+  })
+}
+
+test "a run that's in progress can be looked at, and can't get a second controller" {
+  with_run(samples.antireflection_json, _ => {
+    first = start_command(shop.coat)
+    wait(60s)
+    expect run_command("status run").stdout.starts_with("Running layer 2 of 6")
+    expect run_command(shop.coat) == refusal("another controller is working on that run")
+    first.signal(:kill)
+    wait(1s)
+    expect run_command("status run").stdout.starts_with("Interrupted in layer 2 of 6")
+    check_rules()
+  })
+}
+
+test "a journal deposits nothing on lenses that it doesn't describe" {
+  with_run(samples.antireflection_json, _ => {
+    fresh_journal = read_file("run/journal") else ""
+    controller = start_command(shop.coat)
+    wait(20s)
+    controller.signal(:kill)
+    wait(1s)
+    before = true_lenses()
+
+    _ = start_command("chamber spare")
+    expect run_command("run run --chamber spare") == refusal(Mismatch.lenses_behind.message)
+    _ = run_command("new second recipe.json")
+    expect run_command("run second --chamber bench") == refusal(Mismatch.other_run.message)
+    write_file("run/journal", fresh_journal)
+    expect run_command(shop.coat) == refusal(Mismatch.journal_behind.message)
+    expect true_lenses() == before
+  })
+}
+
+test "a chamber that's missing or lost is reported" {
+  with_run(samples.antireflection_json, chamber => {
+    missing = run_command("run run --chamber nowhere")
+    expect missing.exit_code == 3 and missing.stderr.contains("the chamber can't be reached")
+    expect saved_history().entries.is_empty()
+
+    controller = start_command(shop.coat)
+    wait(20.5s)
+    chamber.signal(each(:term, :kill))
+    expect controller.wait_for_exit(1m) == 3 and controller.stderr().contains("during an exposure")
+    check_rules()
+  })
+}

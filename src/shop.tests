@@ -1,0 +1,59 @@
+// A simulated machine with a chamber running on it, for tests of the real commands.
+import json
+import server/scenarios { HostProcess, read_file, run_command, start_command }
+import ./history { History }
+import ./lenses { Lenses }
+import ./main
+import ./textbook
+
+pub const coat = "run run --chamber bench"
+
+// The scene begins with a new run in run/, and bare lenses in bench/.
+pub fn with_run(recipe_json: [u8], scene: fn(HostProcess)) {
+  scenarios.run(main.main, autostart: false, files: [("recipe.json", recipe_json)], () => {
+    chamber = start_command("chamber bench")
+    expect run_command("new run recipe.json").exit_code == 0
+    scene(chamber)
+  })
+}
+
+pub fn saved_history() -> History {
+  history.replay(read_file("run/journal") else "") catch _ { panic("the journal is damaged") }
+}
+
+pub fn true_lenses() -> Lenses {
+  json.try_decode<Lenses>(read_file("bench/lenses.json") else "") else panic("there are lenses")
+}
+
+// What has to be true of the journal and the lenses at any moment.
+pub fn check_rules() {
+  run = saved_history().run
+  batch = true_lenses()
+  expect batch.revision <= run.revision and batch.last_step <= run.last_step
+
+  // A layer that was deposited again would be a second coat with its number.
+  for at in 1..batch.coats.size { expect batch.coats[at - 1].layer < batch.coats[at].layer }
+
+  for at, nm in true_thicknesses() {
+    if at < run.finished.size {
+      expect F64(run.finished[at].low) <= nm <= F64(run.finished[at].high)
+    } else if at == run.finished.size {
+      expect F64(run.current.low) <= nm <= F64(run.bounded_layer().thickness.high)
+    } else {
+      expect nm == 0.0
+    }
+  }
+}
+
+pub fn check_lenses_are_good() {
+  check_rules()
+  run = saved_history().run
+  expect run.phase is :complete and textbook.is_in_tolerance(run.design, true_thicknesses())
+}
+
+fn true_thicknesses() -> List<F64> {
+  var nanometers = saved_history().header.recipe.layers.map(_ => 0.0)
+  for layer in true_lenses().coats { nanometers[layer.layer - 1] += F64(layer.nm) }
+
+  nanometers
+}
