@@ -27,3 +27,16 @@ pub fn finish_layers(edit run: Run, count: Int) {
 pub fn apply(edit run: Run, event: Event) {
   run.apply(event) catch _ { panic("a sample's events are in order") }
 }
+
+// A run that lost the reading of its first exposure on this layer, counting from 1.
+pub fn interrupted(design: Recipe, layer: Int, seconds: recipe.Seconds) -> Run {
+  var run = Run.new(design)
+  finish_layers(edit run, layer - 1)
+  interrupt(edit run, seconds)
+  run
+}
+
+pub fn interrupt(edit run: Run, seconds: recipe.Seconds) {
+  apply(edit run, :exposure(run.next_exposure(seconds)))
+  apply(edit run, :interrupted(run.bounded_layer()))
+}

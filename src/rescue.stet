@@ -1,0 +1,128 @@
+// Looks for thicknesses, for the layers still to come, that make up for an interrupted one. The
+// search only proposes, and the tolerance module decides.
+import random
+import ./events { Event, Plan, Recommendation, Rescue }
+import ./least_squares { Errors }
+import ./recipe { Band }
+import ./run { Run }
+import ./thickness { Amount, Nm, thickest }
+import ./tolerance
+
+// The search aims this far inside each limit, in widths of its band. It settles for less and less.
+const margins = [0.1, 0.02, 0.004, 0.0005]
+const steps_per_margin = 60
+const longest_step_nm = 20.0
+
+// If the old plan leads nowhere, the search starts again from ones that stray further and further.
+const restarts = 8
+const stray_nm_per_restart = 5.0
+
+// Returns a rescue, or else a recommendation to strip. The same run always gets the same answer.
+pub fn decide(run: Run) -> Event {
+  require run.phase is :interrupted(_)
+
+  claim result is :rescue(_) | :strip(_)
+  claim if result is :rescue(rescue) { is_acceptable(run, rescue.remaining) }
+
+  var search = Search { run, closest: Attempt.of(run, centered_plan(run), margins[0]) }
+  var rng = random.new(1)
+  for restart in 0..=restarts {
+    stray = stray_nm_per_restart * F64(restart)
+    start = centered_plan(run).map(nm => nearest_amount(F64(nm) + stray * rng.normal()))
+    if search.refine(start) is some(remaining) {
+      return :rescue(Rescue { revision: run.revision + 1, remaining })
+    }
+  }
+
+  :strip(Recommendation { closest: search.closest.plan })
+}
+
+fn is_acceptable(run: Run, plan: Plan) -> Bool {
+  tolerance.is_met(run.design, run.outlook_with(plan))
+}
+
+// The old plan, less half of what may have grown unrecorded.
+fn centered_plan(run: Run) -> Plan {
+  :interrupted(unrecorded) = run.phase else panic("only an interrupted run is rescued")
+  var plan = copy run.remaining
+  plan[0] -= unrecorded.div(2, :down)
+  plan
+}
+
+// A step can't take material away, so it stops at an empty layer.
+fn nearest_amount(nanometers: F64) -> Amount {
+  Nm.units((nanometers * 1000.0).round().to_int_clamped(0, thickest.units))
+}
+
+type Search { run: read Run, closest: Attempt }
+
+// Improves a plan until it's acceptable, and no further, so that it stays near where it began.
+fn Search.refine(edit self, start: Plan) -> Plan? {
+  var plan = start
+  for margin in margins {
+    var attempt = Attempt.of(@run, plan, margin)
+    for _ in 0..steps_per_margin {
+      if attempt.worst_miss <= 0.0 and is_acceptable(@run, attempt.plan) { return attempt.plan }
+      if attempt.worst_miss < @closest.worst_miss { @closest = attempt }
+      attempt = attempt.improved(@run, margin) else break
+    }
+
+    plan = attempt.plan
+  }
+
+  none
+}
+
+// A plan, and how far its extreme coatings are from the limits. A miss is in widths of its band.
+type Attempt { plan: Plan, errors: Errors, worst_miss: F64 = 0.0, damping: F64 = 0.01 }
+
+fn Attempt.of(run: Run, take plan: Plan, margin: F64) -> Attempt {
+  ranges = run.outlook_with(plan)
+  var attempt = Attempt { errors: Errors.new(plan.size), plan }
+  for band in run.design.tolerance {
+    for wavelength in band.wavelengths() {
+      for stack in tolerance.anchors(run.design, ranges, wavelength) {
+        percent = tolerance.percent_reflected(stack, wavelength)
+        attempt.worst_miss = max(attempt.worst_miss, miss(band, percent, 0.0).abs())
+        error = miss(band, percent, margin)
+        if error == 0.0 { continue }
+        slopes = stack.slopes(F64(wavelength))
+        attempt.errors.add(error, slopes[run.finished.size..].map(s => 100.0 * s / band.width()))
+      }
+    }
+  }
+
+  for at, nm in attempt.plan {
+    if nm == 0 and attempt.errors.wants_less(at) { attempt.errors.hold(at) }
+  }
+
+  attempt
+}
+
+// It's positive above the band and negative below. Nothing can cross 0% or 100%, so a limit there
+// needs no margin.
+fn miss(band: Band, percent: F64, margin: F64) -> F64 {
+  above = (percent - band.max_percent) / band.width() + margin
+  below = (percent - band.min_percent) / band.width() - margin
+  if above > 0.0 and band.max_percent < 100.0 { return above }
+  if below < 0.0 and band.min_percent > 0.0 { return below }
+  0.0
+}
+
+// Tries shorter and shorter steps, and returns none if none of them does noticeable good.
+fn Attempt.improved(self, run: Run, margin: F64) -> Attempt? {
+  var damping = @damping
+  while damping < 1e4 {
+    if @errors.step(damping) is some(change) and change.all(nm => nm.abs() <= longest_step_nm) {
+      plan = List.filled_by(@plan.size, at => nearest_amount(F64(@plan[at]) + change[at]))
+      next = Attempt.of(run, plan, margin)
+      if next.errors.sum_of_squares < 0.9999 * @errors.sum_of_squares {
+        return Attempt { ..next, damping: max(damping / 5.0, 1e-9) }
+      }
+    }
+
+    damping *= 4.0
+  }
+
+  none
+}

@@ -1,0 +1,80 @@
+import ./samples
+import ./textbook
+
+fn rescue_of(run: Run) -> Plan? {
+  if decide(run) is :rescue(found) { found.remaining } else { none }
+}
+
+// Whether the textbook finds the lens good at each of these fractions of the way through the doubt.
+fn holds(run: Run, plan: Plan, fractions: [F64]) -> Bool {
+  fractions.all(fraction => {
+    grown = F64(run.current.low) + fraction * F64(run.current.high - run.current.low)
+    var nanometers = run.finished.map(range => F64(range.low)) + plan.map(nm => F64(nm))
+    nanometers[run.finished.size] += grown
+    textbook.is_in_tolerance(run.design, nanometers)
+  })
+}
+
+test "a small doubt only centers the interrupted layer" {
+  run = samples.interrupted(samples.antireflection(), layer: 2, seconds: 1)
+  expect rescue_of(run) == [38.66, 49.1, 21.1, 35.5, 104.7]
+}
+
+test "a larger doubt is made up for by the later layers" {
+  run = samples.interrupted(samples.antireflection(), layer: 2, seconds: each(2, 3, 4))
+  expect not holds(run, centered_plan(run), [0.0, 1.0])
+  expect rescue_of(run) is some(plan)
+    and holds(run, plan, List.filled_by(101, at => F64(at) / 100.0))
+}
+
+test "a doubt that nothing makes up for is stripped" {
+  run = samples.interrupted(samples.antireflection(), layer: 2, seconds: 10)
+  expect decide(run) is :strip(advice) and run.allows(:strip(advice))
+}
+
+test "a second rescue allows for the doubt that the first one left" {
+  var run = samples.interrupted(samples.antireflection(), layer: 1, seconds: 3)
+  samples.apply(edit run, decide(run))
+  samples.finish_layers(edit run, 2)
+  samples.interrupt(edit run, 3)
+  plan = rescue_of(run) else panic("there's a rescue")
+  for first in [run.finished[0].low, run.finished[0].high] {
+    for third in [run.current.low, run.current.high] {
+      thicknesses = [first, run.finished[1].low, third + plan[0], plan[1], plan[2], plan[3]]
+      expect textbook.is_in_tolerance(run.design, thicknesses.map(nm => F64(nm)))
+    }
+  }
+}
+
+test "in the last layer, a rescue is found if trying every top-up finds one" {
+  run = samples.interrupted(samples.antireflection(), layer: 6, seconds: each(1..=6))
+  top_ups = List.filled_by(1000, at => Nm.units(98_000 + 10 * at))
+  expect (rescue_of(run) is not none) == top_ups.any(nm => holds(run, [nm], [0.0, 0.5, 1.0]))
+}
+
+test "a last layer that's already too thick can't be mended by taking some away" {
+  var design = samples.antireflection()
+  design.layers[5].nm = 115
+  var run = Run.new(design)
+  samples.finish_layers(edit run, 5)
+  open = run.next_exposure(3600)
+  samples.apply(edit run, :exposure(open))
+  samples.apply(edit run, :reading(events.Reading { step: open.step, growth: 112 }))
+  samples.interrupt(edit run, 1)
+  expect decide(run) == :strip(Recommendation { closest: [0] })
+}
+
+type LayerNumber = Int where 1 <= it <= 6
+type Lost = Int where 1 <= it <= 8
+
+test "whatever is interrupted, a rescue holds at the ends of the doubt and between them" (
+  layer: LayerNumber,
+  seconds: Lost,
+) {
+  run = samples.interrupted(samples.antireflection(), layer, seconds)
+  decision = decide(run)
+  expect run.allows(decision)
+  if decision is :rescue(found) {
+    expect holds(run, found.remaining, [0.0, 0.3, 0.5, 0.9, 1.0])
+  }
+}
