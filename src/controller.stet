@@ -8,9 +8,10 @@ import ./link { Link }
 import ./pacing
 import ./protocol { Greeting }
 import ./report
+import ./rescue
 import ./run { Run }
 
-// Deposits until the run can go no further.
+// Deposits until the lenses are complete, or should be stripped.
 pub fn coat(edit log: Journal, chamber: Path) {
   if log.run.phase is :complete | :condemned(_) { return }
   var connection = Link.connect(chamber)
@@ -40,9 +41,11 @@ pub fn mismatch(greeting: Greeting, id: RunId, run: Run) -> Mismatch? {
   none
 }
 
-// Accounts for an exposure whose reading was never saved.
-fn recover(edit log: Journal) {
+// Bounds an exposure whose reading was never saved, and decides what to do about it. A crash
+// between the two leaves the decision to the next call.
+pub fn recover(edit log: Journal) {
   if log.run.phase is :exposing(_) { announce(edit log, :interrupted(log.run.bounded_layer())) }
+  if log.run.phase is :interrupted(_) { announce(edit log, rescue.decide(log.run)) }
 }
 
 fn deposit_layer(edit log: Journal, edit connection: Link) {

@@ -11,13 +11,15 @@ import ./history { Header }
 import ./journal { Journal }
 import ./recipe { Recipe }
 import ./report
+import ./run { Run }
 import ./tolerance
 
 // Coats lenses in a simulated chamber, and rescues a run that was interrupted.
 type Command =
   | check(recipe: cli.File)  // show what a recipe reflects
   | new(run: cli.File, recipe: cli.File)  // start a journal in the folder RUN
-  | run(run: cli.File, Connection)  // deposit a run's layers, or carry on with them
+  | run(run: cli.File, Connection)  // deposit a run's layers, after a rescue if it needs one
+  | rescue(run: cli.File)  // decide what to do after a crash, but deposit nothing
   | status(run: cli.File)  // show a run's layers, its recipe and what it will reflect
   | history(run: cli.File)  // list all that has happened in a run
   | chamber(chamber: cli.File, Simulation)  // simulate a chamber, with its lenses in a folder
@@ -71,8 +73,18 @@ fn create_run(folder: Path, design: Recipe) -> Exit {
 fn coat_lenses(folder: Path, chamber_folder: Path) -> Exit {
   var log = Journal.open(folder)
   controller.coat(edit log, chamber_folder)
-  Console.print(report.headline(log.run, has_controller: false))
-  if log.run.phase is :complete { :ok } else { :fault }
+  conclude(log.run)
+}
+
+fn decide_rescue(folder: Path) -> Exit {
+  var log = Journal.open(folder)
+  controller.recover(edit log)
+  conclude(log.run)
+}
+
+fn conclude(run: Run) -> Exit {
+  Console.print(report.headline(run, has_controller: false))
+  if run.phase is :condemned(_) { :out_of_tolerance } else { :ok }
 }
 
 fn show_status(folder: Path) -> Exit {
@@ -96,6 +108,7 @@ fn perform(command: Command) -> Exit {
     :check(file) => check_recipe(read_recipe(file))
     :new(folder, file) => create_run(folder.path(), read_recipe(file))
     :run(folder, connection) => coat_lenses(folder.path(), connection.chamber.path())
+    :rescue(folder) => decide_rescue(folder.path())
     :status(folder) => show_status(folder.path())
     :history(folder) => print(report.timeline(journal.read(folder.path()).history))
     :chamber(folder, simulation) => simulate_chamber(folder.path(), simulation.speed)

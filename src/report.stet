@@ -51,8 +51,7 @@ pub fn headline(run: Run, has_controller: Bool) -> Text {
   following = if run.revision == 0 { "the original recipe" } else { "revision {run.revision}" }
   match run.phase {
     :complete => "Complete, by {following}."
-    :condemned(_) =>
-      "Strip the lenses. The closest plan that was found, below, misses the tolerance."
+    :condemned(_) => "Strip the lenses. Even the closest plan that was found misses the tolerance."
     :ready | :exposing(_) if has_controller => "Running {place}, by {following}."
     :ready => "Ready for {place}, by {following}."
     :exposing(_) | :interrupted(_) => "Interrupted in {place}. No rescue has been decided yet."

@@ -40,3 +40,14 @@ pub fn interrupt(edit run: Run, seconds: recipe.Seconds) {
   apply(edit run, :exposure(run.next_exposure(seconds)))
   apply(edit run, :interrupted(run.bounded_layer()))
 }
+
+// Two layers of three exposures each, which is few enough to try a fault at every step. A lost
+// reading can be made up for in the first layer, but seldom in the second.
+pub const hasty_json = """
+  \{"glass_index": 1.52,
+   "materials": \{"TiO2": \{"index": 2.35, "nm_per_second": 6},
+                 "SiO2": \{"index": 1.46, "nm_per_second": 48}},
+   "layers": [\{"material": "TiO2", "nm": 16}, \{"material": "SiO2", "nm": 123}],
+   "tolerance": [\{"from_nm": 550, "to_nm": 550, "max_percent": 0.5}],
+   "readings": \{"shortest_seconds": 1, "longest_seconds": 1}}
+  """

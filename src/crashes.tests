@@ -1,0 +1,119 @@
+// These tests crash the real commands, and compare the journal with what's truly on the lenses.
+import tasks
+import server/scenarios { HostProcess, power_loss, read_file, run_command, start_command, wait }
+import ./samples
+import ./shop { check_lenses_are_good, check_rules, saved_history, true_lenses, with_run }
+
+with scenarios
+
+fn kill_controller_after(time: Duration) {
+  controller = start_command(shop.coat)
+  wait(time)
+  controller.signal(:kill)
+  wait(1s)
+}
+
+// It also waits for an exposure that's under way to end.
+fn restart_if_dead(chamber: HostProcess) {
+  if chamber.wait_for_exit(5s) is not none { _ = start_command("chamber bench") }
+  wait(1s)
+}
+
+// Does what an operator would after any failure, and checks that it ends in one of the two ways.
+fn check_recovery(chamber: HostProcess) {
+  restart_if_dead(chamber)
+  check_rules()
+  before = saved_history()
+  exit_code = run_command(shop.coat).exit_code
+  after = saved_history()
+  expect after.entries.first_items(before.entries.size) == before.entries
+  if after.run.phase is :condemned(_) {
+    check_rules()
+    expect exit_code == 1 and after.run.last_step == before.run.last_step
+
+    // One lost reading in the first layer is always rescued.
+    expect after.run.layer_number() == 2 or after.run.current.high - after.run.current.low > 6.6
+  } else {
+    check_lenses_are_good()
+    expect exit_code == 0
+  }
+}
+
+test "a killed run is bounded, rescued and finished" {
+  with_run(samples.antireflection_json, _ => {
+    kill_controller_after(70.5s)
+    check_rules()
+    rescued = run_command(shop.coat)
+    lines = rescued.stdout.lines()
+    expect rescued.exit_code == 0 and lines[0].starts_with("layer 2 was interrupted at ")
+    expect lines[1].starts_with("rescued by revision 1: ")
+    expect lines.last() == "Complete, by revision 1." and true_lenses().revision == 1
+    check_lenses_are_good()
+  })
+}
+
+test "rescue saves its decision without the chamber, and only once" {
+  with_run(samples.hasty_json, chamber => {
+    kill_controller_after(0.5s)
+    chamber.signal(:kill)
+    expect run_command("rescue run").stdout.ends_with("Ready for layer 1 of 2, by revision 1.\n")
+    saved = read_file("run/journal")
+    expect run_command("rescue run").stdout == "Ready for layer 1 of 2, by revision 1.\n"
+    expect read_file("run/journal") == saved and true_lenses().revision == 0
+    expect run_command("history run").stdout.contains("layer 1 was interrupted at 0.000 to 6.600")
+  })
+}
+
+test "lenses that should be stripped get nothing more" {
+  with_run(samples.hasty_json, _ => {
+    kill_controller_after(3.6s)
+    before = true_lenses()
+    for command in [shop.coat, shop.coat, "rescue run"] {
+      result = run_command(command)
+      expect result.exit_code == 1 and result.stdout.contains("Strip the lenses.")
+    }
+
+    expect true_lenses() == before and saved_history().entries.last()?.event is some(:strip(_))
+    expect run_command("status run").stdout.contains("out of tolerance")
+  })
+}
+
+test "whatever fails during a run, the rules hold" {
+  with_run(samples.hasty_json, chamber => {
+    wait(1s)
+    _ = simulate(() => run_command(shop.coat))
+    check_recovery(chamber)
+  })
+}
+
+test "whatever fails during a rescue, the rules hold" {
+  with_run(samples.hasty_json, chamber => {
+    kill_controller_after(1.5s)
+    _ = simulate(() => run_command(shop.coat))
+    check_recovery(chamber)
+  })
+}
+
+test "a rescue that's followed is durable, even if its first save went wrong" {
+  with_run(samples.hasty_json, chamber => {
+    kill_controller_after(1.5s)
+    _ = simulate(() => run_command("rescue run"))
+    restart_if_dead(chamber)
+    _ = start_command(shop.coat)
+    expect scenarios.becomes_true(10s, () => true_lenses().revision == 1)
+    power_loss()
+    check_recovery(chamber)
+  })
+}
+
+test "two controllers that start at once deposit each layer once" {
+  with_run(samples.hasty_json, _ => {
+    results = simulate(only: [], () => tasks.map_index(2, _ => run_command(shop.coat)))
+    expect results.any(result => result.exit_code == 0)
+    expect results.all(
+      result => result.exit_code == 0 or result.stderr.contains("another controller")
+    )
+    check_lenses_are_good()
+    expect saved_history().run.revision == 0
+  })
+}
