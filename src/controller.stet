@@ -1,6 +1,8 @@
 // Feeds a run's recipe to the chamber. It's the same after a crash as on a fresh start, since all
 // that it knows comes from the journal.
 import error
+import sockets { SignalQueue }
+import unix { SignalKind }
 import ./events { Event }
 import ./history { RunId }
 import ./journal { Journal }
@@ -11,14 +13,24 @@ import ./report
 import ./rescue
 import ./run { Run }
 
-// Deposits until the lenses are complete, or should be stripped.
-pub fn coat(edit log: Journal, chamber: Path) {
-  if log.run.phase is :complete | :condemned(_) { return }
+// Deposits until the lenses are complete, or should be stripped. If a signal pauses the run first,
+// it returns that signal.
+pub fn coat(edit log: Journal, chamber: Path) -> SignalKind? {
+  if log.run.phase is :complete | :condemned(_) { return none }
   var connection = Link.connect(chamber)
   if mismatch(connection.greeting, log.id, log.run) is some(reason) { fail reason }
 
   recover(edit log)
-  while log.run.phase is :ready { deposit_layer(edit log, edit connection) }
+
+  // Stopping during an exposure would lose its reading, so signals wait in a queue until it's
+  // saved.
+  sockets.receive_signals([:int, :term, :hup], signals => {
+    while log.run.phase is :ready {
+      if deposit_layer(edit log, edit connection, signals) is some(signal) { return signal }
+    }
+
+    none
+  })
 }
 
 pub table Mismatch | message: Str {
@@ -48,9 +60,14 @@ pub fn recover(edit log: Journal) {
   if log.run.phase is :interrupted(_) { announce(edit log, rescue.decide(log.run)) }
 }
 
-fn deposit_layer(edit log: Journal, edit connection: Link) {
+fn deposit_layer(edit log: Journal, edit connection: Link, signals: SignalQueue) -> SignalKind? {
   seconds = pacing.seconds_between_readings(log.run)
   while log.run.remaining[0] > 0 {
+    if signals.next(0s) is some(signal) {
+      announce(edit log, :paused)
+      return signal
+    }
+
     exposure = log.run.next_exposure(seconds)
     log.record(:exposure(exposure))
     reading = connection.expose(log.id, exposure)
@@ -62,6 +79,7 @@ fn deposit_layer(edit log: Journal, edit connection: Link) {
   }
 
   announce(edit log, :finished(log.run.bounded_layer()))
+  none
 }
 
 fn announce(edit log: Journal, event: Event) {

@@ -75,3 +75,18 @@ test "a chamber that's missing or lost is reported" {
     check_rules()
   })
 }
+
+test "a signal pauses the run after its next reading, so it needs no rescue" {
+  with_run(samples.antireflection_json, _ => {
+    controller = start_command(shop.coat)
+    wait(70.5s)
+    (signal, exit_code) = each((SignalKind.int, 130), (SignalKind.term, 143), (SignalKind.hup, 129))
+    controller.signal(signal)
+    expect controller.wait_for_exit(10s) == exit_code
+    expect controller.stdout().ends_with("Ready for layer 2 of 6, by the original recipe.\n")
+    expect saved_history().entries.last()?.event == :paused
+
+    expect run_command(shop.coat).stdout.ends_with("Complete, by the original recipe.\n")
+    check_lenses_are_good()
+  })
+}

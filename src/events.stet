@@ -7,6 +7,7 @@ pub type Event =
   | exposure(Exposure)     // The chamber may deposit, from now on.
   | reading(Reading)       // That exposure is over, and was measured.
   | finished(Layer)        // The layer will get no more material.
+  | paused                 // The controller was told to stop, and did so between exposures.
   | interrupted(Layer)     // An exposure's reading was lost, so the layer is only bounded.
   | rescue(Rescue)         // This recipe replaces the old one, for what's still to come.
   | strip(Recommendation)  // No rescue was found.

@@ -72,8 +72,12 @@ fn create_run(folder: Path, design: Recipe) -> Exit {
 
 fn coat_lenses(folder: Path, chamber_folder: Path) -> Exit {
   var log = Journal.open(folder)
-  controller.coat(edit log, chamber_folder)
-  conclude(log.run)
+  pause = controller.coat(edit log, chamber_folder)
+  exit = conclude(log.run)
+
+  // Shells expect a program to end by the signal that it received.
+  if pause is some(signal) { Signals.exit_with_signal(signal) }
+  exit
 }
 
 fn decide_rescue(folder: Path) -> Exit {

@@ -101,6 +101,7 @@ pub fn describe(event: Event) -> Text {
       "step {open.step}: {open.material} on layer {open.layer} for up to {open.seconds} s"
     :reading(reading) => "step {reading.step}: grew {reading.growth} nm"
     :finished(done) => "layer {done.layer} finished at {done.thickness.describe()} nm"
+    :paused => "paused, with all growth recorded"
     :interrupted(cut) => "layer {cut.layer} was interrupted at {cut.thickness.describe()} nm"
     :rescue(rescue) =>
       "rescued by revision {rescue.revision}: still to deposit {rescue.remaining} nm"

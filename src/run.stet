@@ -92,6 +92,7 @@ pub fn Run.allows(self, event: Event) -> Bool {
       and reading.step == open.step
       and reading.growth <= open.most_growth()
     :finished(layer) => @phase is :ready and @remaining[0] == 0 and layer == @bounded_layer()
+    :paused => @phase is :ready
     :interrupted(layer) => @phase is :exposing(_) and layer == @bounded_layer()
     :rescue(rescue) => @phase is :interrupted(_)
       and rescue.revision == @revision + 1
@@ -144,6 +145,7 @@ pub fn Run.apply(edit self, event: Event) {
       @current = Range.exactly(0)
       if @remaining.is_empty() { @phase = :complete }
     }
+    :paused => {}
     :interrupted(layer) => {
       @phase = :interrupted(layer.thickness.high - @current.high)
       @current = layer.thickness
