@@ -16,6 +16,8 @@ import ./run { Run }
 // Deposits until the lenses are complete, or should be stripped. If a signal pauses the run first,
 // it returns that signal.
 pub fn coat(edit log: Journal, chamber: Path) -> SignalKind? {
+  claim before Link.expose(_, _, _) { last mismatch returned none }
+
   if log.run.phase is :complete | :condemned(_) { return none }
   var connection = Link.connect(chamber)
   if mismatch(connection.greeting, log.id, log.run) is some(reason) { fail reason }
@@ -61,6 +63,9 @@ pub fn recover(edit log: Journal) {
 }
 
 fn deposit_layer(edit log: Journal, edit connection: Link, signals: SignalQueue) -> SignalKind? {
+  // A recorded exposure is never sent twice.
+  claim before Link.expose(_, _, _) { Link.expose.calls.size < Journal.record.calls.size }
+
   seconds = pacing.seconds_between_readings(log.run)
   while log.run.remaining[0] > 0 {
     if signals.next(0s) is some(signal) {

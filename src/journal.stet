@@ -13,6 +13,11 @@ pub unique type Journal {
   log: io.Appender,
   lock: io.Lock,
 }
+  // Nothing that's recorded alters a finished layer.
+  claim every method {
+    old @run.finished.size <= @run.finished.size
+      and @run.finished[..old @run.finished.size] == old @run.finished
+  }
 
 pub table Refusal  | message: Str {
   exists           | "there's already a run in that folder"
@@ -71,6 +76,16 @@ pub fn Journal.record(edit self, event: Event) {
     }
   }
 
+  // An exposure is only accepted for the first unfinished layer, and by the recipe that's in force.
+  claim if succeeds and event is :exposure(open) {
+    old @run.phase is :ready
+      and open.layer == old @run.finished.size + 1
+      and open.revision == old @run.revision
+      and open.limit == old @run.remaining[0]
+  }
+
+  // The recipe that's in force changes only by a rescue, and nothing changes without a sync.
+  claim if event is not :rescue(_) { @run.revision == old @run.revision }
   claim if succeeds { io.Appender.add returned _ }
   claim after io.Appender.add(_, _) returned _ {
     if succeeds { io.Appender.sync returned _ }

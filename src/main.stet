@@ -9,10 +9,30 @@ import ./chamber { Speed }
 import ./controller
 import ./history { Header }
 import ./journal { Journal }
+import ./link { Link }
 import ./recipe { Recipe }
 import ./report
 import ./run { Run }
 import ./tolerance
+
+// The chamber is only ever asked for an exposure that the journal has just accepted and synced.
+claim before Link.expose(_, _, exposure) {
+  last Journal.record(_, event) returned _ and event == :exposure(exposure)
+}
+
+claim before Link.expose(_, _, _) { Journal.record never failed }
+
+// There's no other way to reach the chamber, or to write to a run's folder.
+claim never uses network except [Link.connect, Link.expose, chamber.serve]
+
+claim never uses files except [
+  files.read,
+  journal.create,
+  journal.read,
+  Journal.open,
+  Journal.record,
+  chamber.serve,
+]
 
 // Coats lenses in a simulated chamber, and rescues a run that was interrupted.
 type Command =

@@ -25,13 +25,35 @@ pub fn is_met(design: Recipe, ranges: [Range]) -> Bool {
 pub fn tested_percents(design: Recipe, ranges: [Range], wavelength: Int) -> List<F64> {
   require ranges.size == design.layers.size
 
-  var percents = List<F64>()
-  for anchor in anchors(design, ranges, wavelength) {
-    percents.push(percent_reflected(anchor, wavelength))
-    for at, range in ranges {
-      if range.is_exact() { continue }
-      percents.append(range.samples().map(nm => percent_with(anchor, at, nm, wavelength)))
+  claim every anchor in anchors(design, ranges, wavelength) {
+    covers_sweeps(result, anchor, ranges, wavelength)
+  }
+
+  anchors(design, ranges, wavelength).flat_map(anchor => sweep(anchor, ranges, wavelength))
+}
+
+// The anchor isn't left out, and nor is any sample of an uncertain layer.
+spec fn covers_sweeps(percents: [F64], anchor: Stack, ranges: [Range], wavelength: Int) -> Bool {
+  includes(percents, percent_reflected(anchor, wavelength)) and every at, range in ranges {
+    range.is_exact() or every nm in range.samples() {
+      includes(percents, percent_with(anchor, at, nm, wavelength))
     }
+  }
+}
+
+spec fn includes(percents: [F64], wanted: F64) -> Bool {
+  any percent in percents { identical(percent, wanted) }
+}
+
+fn sweep(anchor: Stack, ranges: [Range], wavelength: Int) -> List<F64> {
+  claim covers_sweeps(result, anchor, ranges, wavelength)
+
+  var percents: List<F64> = [percent_reflected(anchor, wavelength)]
+  for at, range in ranges {
+    invariant covers_sweeps(percents, anchor, ranges[..at], wavelength)
+
+    if range.is_exact() { continue }
+    percents.append(range.samples().map(nm => percent_with(anchor, at, nm, wavelength)))
   }
 
   percents
