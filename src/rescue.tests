@@ -1,3 +1,4 @@
+import ./pacing
 import ./samples
 import ./textbook
 
@@ -25,6 +26,13 @@ test "a larger doubt is made up for by the later layers" {
   expect not holds(run, centered_plan(run), [0.0, 1.0])
   expect rescue_of(run) is some(plan)
     and holds(run, plan, List.filled_by(101, at => F64(at) / 100.0))
+}
+
+test "at the pace that it's read, the example survives a crash in any one layer" {
+  var run = Run.new(samples.antireflection())
+  samples.finish_layers(edit run, each(0..6))
+  samples.interrupt(edit run, pacing.seconds_between_readings(run))
+  expect rescue_of(run) is some(plan) and holds(run, plan, [0.0, 0.5, 1.0])
 }
 
 test "a doubt that nothing makes up for is stripped" {
