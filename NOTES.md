@@ -17,3 +17,23 @@
 4. Deposition never follows a revised recipe before that recipe is durable.
 5. What's really on the lenses is always within the bounds that the journal gives.
 6. Nothing is deposited on lenses that should be stripped, or by a journal that isn't theirs.
+
+## Other rules
+- Light comes straight down from the air. Films absorb nothing, an index is the same at every color,
+  and the back of the lens is ignored.
+- The chamber's rate drifts by up to 10% either way, its readings are exact, and it closes its
+  shutter at a layer's end. The bounds rely on the rate and the readings, and on no clock.
+- A chamber's folder holds one batch of lenses, which belongs to the first run that deposits there.
+  It serves one controller at a time, and closes its shutter early if that one hangs up.
+- A controller waits 5 s for a chamber to start, and 30 s for an answer that's due.
+- `new` refuses a recipe that misses its own tolerance, and a folder that already has a run.
+- An index is from 1 to 10, a layer at most 1 mm, a color a whole number of nanometers up to 1 mm,
+  and the time between readings whole seconds up to an hour. An unknown field in a recipe is refused.
+- A layer is read often enough that one lost reading moves no color by more than a quarter of its
+  band's width, as far as the recipe's `readings` allow.
+- A rescue changes only thicknesses, and may leave a layer out. It's saved as a new revision even if
+  the later layers stay as they were. The search stops at the first plan that passes.
+- A recommendation to strip is final. `status` shows the closest plan that was found.
+- A torn last line of the journal is moved to a file `torn-line-N` beside it. Damage anywhere else
+  stops every command on that run, and the file is left as it is.
+- A paused `run` ends by the signal that it got. A chamber that's told to stop exits with 0.
