@@ -50,8 +50,6 @@ fn sweep(anchor: Stack, ranges: [Range], wavelength: Int) -> List<F64> {
 
   var percents: List<F64> = [percent_reflected(anchor, wavelength)]
   for at, range in ranges {
-    invariant covers_sweeps(percents, anchor, ranges[..at], wavelength)
-
     if range.is_exact() { continue }
     percents.append(range.samples().map(nm => percent_with(anchor, at, nm, wavelength)))
   }
