@@ -49,6 +49,14 @@ pub fn read(folder: Path) -> Snapshot {
 }
 
 pub fn Journal.open(folder: Path) -> Journal {
+  // What's replayed is saved again before it's acted on, with only a torn end left off.
+  claim if succeeds {
+    last io.read(_, _) returned found
+      and last history.replay(_) returned past
+      and last io.save(_, saved, _) returned _
+      and saved == found[..past.size]
+  }
+
   // The system releases the lock however this process ends, so a crash doesn't leave it stale.
   lock = io.lock("{folder}/", lock_wait) catch io.Error { reason: :busy, .. } { fail Refusal.busy }
   bytes = io.read(file_in(folder))
@@ -63,6 +71,15 @@ pub fn Journal.open(folder: Path) -> Journal {
   // is only known to be durable once it's in a new file.
   io.save(file_in(folder), bytes[..size])
   Journal { id: header.run, run, checksum, log: io.open_appender(file_in(folder)), lock }
+}
+
+fn after_event(run: Run, event: Event) -> Run {
+  var next = copy run
+  next.apply(event) catch _ {
+    panic("the controller only records an event that may come next")
+  }
+
+  next
 }
 
 // Makes the event durable, and only then applies it.
@@ -91,13 +108,10 @@ pub fn Journal.record(edit self, event: Event) {
     if succeeds { io.Appender.sync returned _ }
   }
 
+  claim if succeeds { identical(@run, after_event(old @run, event)) }
   claim if fails { identical(@run, old @run) }
 
-  var next = copy @run
-  next.apply(event) catch _ {
-    panic("the controller only records an event that may come next")
-  }
-
+  next = after_event(@run, event)
   if event is :rescue(_) and not tolerance.is_met(next.design, next.outlook()) {
     fail Refusal.out_of_tolerance
   }

@@ -62,6 +62,9 @@ fn sweep(anchor: Stack, ranges: [Range], wavelength: Int) -> List<F64> {
 pub fn anchors(design: Recipe, ranges: [Range], wavelength: Int) -> List<Stack> {
   require ranges.size == design.layers.size
 
+  // With no anchor, nothing would be tested, and any coating would pass.
+  claim result.size > 0
+
   middle = design.stack(ranges.map(range => range.middle()))
   var corners = outline(middle, ranges, wavelength)
   if corners.is_empty() { return [middle] }
