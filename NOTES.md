@@ -33,6 +33,9 @@
   band's width, as far as the recipe's `readings` allow.
 - A rescue changes only thicknesses, and may leave a layer out. It's saved as a new revision even if
   the later layers stay as they were. The search stops at the first plan that passes.
+- `run` and `rescue` judge the recipe that's in force again when they read a journal. If it misses
+  its tolerance they exit with 3 and change nothing, even on a complete run, but `status` and
+  `history` still work. A recipe that a recorded interruption has ended isn't judged again.
 - A recommendation to strip is final. `status` shows the closest plan that was found.
 - A torn last line of the journal is moved to a file `torn-line-N` beside it. Damage anywhere else
   stops every command on that run, and the file is left as it is.

@@ -1,5 +1,7 @@
 import server/scenarios { CommandResult, read_file, run_command, start_command, wait, write_file }
+import ./events { Rescue }
 import ./samples
+import ./thickness
 import ./shop { check_lenses_are_good, check_rules, saved_history, true_lenses, with_run }
 
 with scenarios
@@ -88,5 +90,40 @@ test "a signal pauses the run after its next reading, so it needs no rescue" {
 
     expect run_command(shop.coat).stdout.ends_with("Complete, by the original recipe.\n")
     check_lenses_are_good()
+  })
+}
+
+// The example's first reading is lost, and a rescue leaves this much to deposit in that layer.
+fn rescued_by(top_up: thickness.Amount) -> List<Event> {
+  var run = Run.new(samples.antireflection())
+  exposure: Event = :exposure(run.next_exposure(1))
+  samples.apply(edit run, exposure)
+  remaining = [top_up] + run.remaining[1..]
+  [exposure, :interrupted(run.bounded_layer()), :rescue(Rescue { revision: 1, remaining })]
+}
+
+test "a rescue that's read back is followed if it meets tolerance" {
+  with_run(samples.antireflection_json, _ => {
+    lines = samples.journal_lines(samples.antireflection(), rescued_by(13.5))
+    write_file("run/journal", lines.join(""))
+    expect run_command(shop.coat).stdout.ends_with("Complete, by revision 1.\n")
+    check_lenses_are_good()
+  })
+}
+
+test "a rescue or a first recipe that's read back isn't followed if it misses tolerance" {
+  with_run(samples.antireflection_json, _ => {
+    var too_thick = samples.antireflection()
+    too_thick.layers[0].nm = 30
+    (design, told) = each((samples.antireflection(), rescued_by(30)), (too_thick, List<Event>()))
+    saved = samples.journal_lines(design, told).join("")
+    write_file("run/journal", saved)
+    for command in [shop.coat, "rescue run"] {
+      expect run_command(command) == refusal(journal.Refusal.unfit_recipe.message)
+    }
+
+    expect read_file("run/journal") == saved and true_lenses().coats.is_empty()
+    expect run_command("status run").stdout.contains("out of tolerance")
+    expect run_command("history run").stdout.lines().size == told.size + 1
   })
 }

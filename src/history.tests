@@ -1,13 +1,7 @@
 import ./events { Reading, Rescue }
 import ./samples
 
-fn header() -> Header {
-  Header {
-    run: "0123456789abcdef0123456789abcdef",
-    at: Moment.epoch(),
-    recipe: samples.antireflection(),
-  }
-}
+fn header() -> Header { samples.header(samples.antireflection()) }
 
 // A layer that's interrupted, rescued and finished.
 fn story() -> List<Event> {
@@ -28,16 +22,7 @@ fn story() -> List<Event> {
   told
 }
 
-fn lines_of(told: [Event]) -> List<Text> {
-  var line = header().line()
-  var lines: List<Text> = [line.text]
-  for event in told {
-    line = Entry { at: Moment.epoch(), event }.line(line.checksum)
-    lines.push(line.text)
-  }
-
-  lines
-}
+fn lines_of(told: [Event]) -> List<Text> { samples.journal_lines(samples.antireflection(), told) }
 
 test "a journal reads back as it was written" {
   text = lines_of(story()).join("")

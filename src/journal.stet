@@ -3,16 +3,22 @@ import io
 import ./events { Event }
 import ./history { Entry, Header, History, RunId }
 import ./run { Run }
+import ./thickness { Range }
 import ./tolerance
 
 // Only one controller at a time has a run's journal open. `run` never gets ahead of the disk.
 pub unique type Journal {
   pub readonly id: RunId,
   pub readonly run: Run,
+  judged: ProofOnly<List<Range>>,  // the thicknesses that the recipe in force was judged on
   checksum: u32,
   log: io.Appender,
   lock: io.Lock,
 }
+  // Whether it was just written or was read back, a recipe that can be followed meets tolerance.
+  claim @run.phase is :interrupted(_) | :condemned(_)
+    or (@run.ends_at(@judged) and tolerance.is_met(@run.design, @judged))
+
   // Nothing that's recorded alters a finished layer.
   claim every method {
     old @run.finished.size <= @run.finished.size
@@ -23,6 +29,7 @@ pub table Refusal  | message: Str {
   exists           | "there's already a run in that folder"
   busy             | "another controller is working on that run"
   out_of_tolerance | "that rescue doesn't meet the tolerance"
+  unfit_recipe     | "the journal's latest recipe doesn't meet the tolerance, as status shows"
 }
 
 // Long enough to outlast a command that's only reading.
@@ -61,6 +68,12 @@ pub fn Journal.open(folder: Path) -> Journal {
   lock = io.lock("{folder}/", lock_wait) catch io.Error { reason: :busy, .. } { fail Refusal.busy }
   bytes = io.read(file_in(folder))
   History { header, entries, run, checksum, size } = history.replay(bytes)
+
+  // A checksum doesn't say who wrote a line, or how that program judged it.
+  outlook = run.outlook()
+  can_be_followed = run.phase is :ready | :exposing(_) | :complete
+  if can_be_followed and not tolerance.is_met(run.design, outlook) { fail Refusal.unfit_recipe }
+
   if size < bytes.size {
     name = "torn-line-{entries.size + 2}"
     io.save("{folder}/{name}", bytes[size..])
@@ -70,7 +83,14 @@ pub fn Journal.open(folder: Path) -> Journal {
   // After a failed sync, Linux may still serve bytes that no later sync will save. So what was read
   // is only known to be durable once it's in a new file.
   io.save(file_in(folder), bytes[..size])
-  Journal { id: header.run, run, checksum, log: io.open_appender(file_in(folder)), lock }
+  Journal {
+    id: header.run,
+    judged: proof_only(outlook),
+    run,
+    checksum,
+    log: io.open_appender(file_in(folder)),
+    lock,
+  }
 }
 
 fn after_event(run: Run, event: Event) -> Run {
@@ -119,5 +139,6 @@ pub fn Journal.record(edit self, event: Event) {
   line = Entry { at: Clock.now(), event }.line(@checksum)
   @log.add(line.text)
   @log.sync()
+  if event is :rescue(_) { @judged = proof_only(next.outlook()) }
   (@run, @checksum) = (next, line.checksum)
 }

@@ -66,7 +66,21 @@ pub fn Run.next_exposure(self, seconds: Seconds) -> Exposure {
 }
 
 // Each layer's thickness in the end, if the recipe that's in force is followed.
-pub fn Run.outlook(self) -> List<Range> { @outlook_with(@remaining) }
+pub fn Run.outlook(self) -> List<Range> {
+  claim @ends_at(result)
+
+  @outlook_with(@remaining)
+}
+
+// Whether the run will end with these thicknesses, if the recipe that's in force is followed.
+pub spec fn Run.ends_at(self, ranges: [Range]) -> Bool {
+  ranges.size == @design.layers.size
+    and ranges[..@finished.size] == @finished
+    and every at, nm in @remaining {
+      ranges[@finished.size + at].low == nm + if at == 0 { @current.low } else { 0 }
+        and ranges[@finished.size + at].high == nm + if at == 0 { @current.high } else { 0 }
+    }
+}
 
 pub fn Run.outlook_with(self, plan: [Amount]) -> List<Range> {
   require plan.size == @remaining.size
@@ -130,6 +144,9 @@ pub fn Run.apply(edit self, event: Event) {
   }
 
   claim if event is not :interrupted(_) | :rescue(_) { @outlook() == (old self).outlook() }
+  claim every ranges: List<Range> {
+    if event is not :interrupted(_) | :rescue(_) and (old self).ends_at(ranges) { @ends_at(ranges) }
+  }
 
   if not @allows(event) { fail OutOfOrder {} }
   match event {

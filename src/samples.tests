@@ -1,5 +1,6 @@
 // Recipes and runs that several modules' tests use.
 import ./events { Event, Reading }
+import ./history { Entry, Header }
 import ./recipe { Recipe }
 import ./run { Run }
 
@@ -39,6 +40,22 @@ pub fn interrupted(design: Recipe, layer: Int, seconds: recipe.Seconds) -> Run {
 pub fn interrupt(edit run: Run, seconds: recipe.Seconds) {
   apply(edit run, :exposure(run.next_exposure(seconds)))
   apply(edit run, :interrupted(run.bounded_layer()))
+}
+
+// The lines of a journal with the right checksums, whatever it says.
+pub fn journal_lines(design: Recipe, told: [Event]) -> List<Text> {
+  var line = header(design).line()
+  var lines: List<Text> = [line.text]
+  for event in told {
+    line = Entry { at: Moment.epoch(), event }.line(line.checksum)
+    lines.push(line.text)
+  }
+
+  lines
+}
+
+pub fn header(design: Recipe) -> Header {
+  Header { run: "0123456789abcdef0123456789abcdef", at: Moment.epoch(), recipe: design }
 }
 
 // Two layers of three exposures each, which is few enough to try a fault at every step. A lost
