@@ -1,5 +1,7 @@
 // How much light a stack of thin films reflects. The light comes straight down from the air, and
 // the films absorb none of it.
+part variants
+
 import math { tau }
 
 pub data Film { index: F64, nanometers: F64 }
@@ -14,13 +16,24 @@ const air_index = 1.0
 // This carries the reflected amplitude outward from the glass (Rouard's method). The amplitude
 // stays below 1, whereas the usual product of matrices overflows in a deep mirror.
 pub fn Stack.reflectance(self, wavelength: F64) -> F64 {
+  claim identical(result, @amplitude_above(@films.size, wavelength).norm_squared())
+
   var amplitude = Complex.real(fresnel(@index_at(0), @glass_index))
   for at, film in @films {
+    invariant identical(amplitude, @amplitude_above(at, wavelength))
+
     inside = amplitude.times(round_trip(film, wavelength))
     amplitude = cross_surface(@top_surface(at), inside)
   }
 
   amplitude.norm_squared()
+}
+
+// The amplitude just above the lowest `count` films.
+spec fn Stack.amplitude_above(self, count: Int, wavelength: F64) -> Complex {
+  if count <= 0 or count > @films.size { return Complex.real(fresnel(@index_at(0), @glass_index)) }
+  inside = @amplitude_above(count - 1, wavelength).times(round_trip(@films[count - 1], wavelength))
+  cross_surface(@top_surface(count - 1), inside)
 }
 
 // Returns, for each film, how much the reflectance rises for each nanometer that's added to it.

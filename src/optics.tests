@@ -51,3 +51,28 @@ test "each slope is what a small change to that film does" (samples: Samples, co
     expect (slope - measured).abs() < 1e-6
   }
 }
+
+type FewSamples = List<(u8, u16, u16?)> where it.size <= 6
+
+test "the extreme variants are the textbook's, out of all of them" (
+  samples: FewSamples,
+  color: u8,
+) {
+  stack = stack_of(samples.map(((index, thickness, _)) => (index, thickness)))
+  others = samples.map(((_, _, other)) => other.map(thickness => F64(thickness) / 100.0))
+  wavelength = 400.0 + F64(color)
+  shares = List
+    .filled_by(1 << samples.size, choice => {
+      films = List.filled_by(samples.size, at => {
+        Film { index, nanometers } = stack.films[at]
+        (index, if ((choice >> at) & 1) == 1 { others[at] else nanometers } else { nanometers })
+      })
+
+      textbook.reflectance(1.52, films, wavelength)
+    })
+    .sorted_by(share => share)
+
+  extremes = stack.extreme_variants(others, wavelength)
+  expect is_near(extremes.dimmest.reflectance(wavelength), shares[0])
+  expect is_near(extremes.brightest.reflectance(wavelength), shares[shares.size - 1])
+}
