@@ -8,7 +8,8 @@
   good. The simulated chamber knows the truth, but never tells the controller.
 - **Which thicknesses are "tested" when several layers were interrupted?** Every combination would
   be too many. So for each color, each layer's range is swept in steps of 0.25 nm, with the others
-  at their middles, and at the ends that make the lens reflect most and least.
+  at their middles, and at the ends that make the lens reflect most and least. For up to 12 such
+  layers, those ends are found by trying every combination. For more they're estimated.
 
 ## Rules that must always hold
 1. A finished layer is never deposited again.

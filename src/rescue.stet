@@ -81,7 +81,7 @@ fn Attempt.of(run: Run, take plan: Plan, margin: F64) -> Attempt {
   var attempt = Attempt { errors: Errors.new(plan.size), plan }
   for band in run.design.tolerance {
     for wavelength in band.wavelengths() {
-      for stack in tolerance.anchors(run.design, ranges, wavelength) {
+      for stack in tolerance.rough_anchors(run.design, ranges, wavelength) {
         percent = tolerance.percent_reflected(stack, wavelength)
         attempt.worst_miss = max(attempt.worst_miss, miss(band, percent, 0.0).abs())
         error = miss(band, percent, margin)

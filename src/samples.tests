@@ -12,6 +12,17 @@ pub fn parsed(source: [u8]) -> Recipe {
   recipe.parse(source) catch e { panic("a sample recipe is valid: {e}") }
 }
 
+// A layer of 100 nm for each index, with a tolerance that allows anything at 550 nm.
+pub fn of_indexes(glass_index: F64, indexes: [F64]) -> Recipe {
+  var materials = Map<recipe.Name, recipe.Material>(), layers = List<recipe.Layer>()
+  for index in indexes {
+    materials["n{index}"] = recipe.Material { index, nm_per_second: 1 }
+    layers.push(recipe.Layer { material: "n{index}", nm: 100 })
+  }
+
+  Recipe { glass_index, materials, layers, tolerance: [recipe.Band { from_nm: 550, to_nm: 550 }] }
+}
+
 // Carries a run on without mishap, until this many layers are finished.
 pub fn finish_layers(edit run: Run, count: Int) {
   while run.finished.size < count {

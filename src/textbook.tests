@@ -2,6 +2,7 @@
 // and no method with the optics module.
 import math { tau }
 import ./recipe { Recipe }
+import ./thickness { Range }
 
 // Each film is an index and a thickness in nanometers, from the glass outward.
 pub fn reflectance(glass_index: F64, films: [(F64, F64)], wavelength: F64) -> F64 {
@@ -28,6 +29,17 @@ pub fn percent(design: Recipe, nanometers: [F64], wavelength: Int) -> F64 {
   }
 
   100.0 * reflectance(design.glass_index, films, F64(wavelength))
+}
+
+// What's reflected at every combination of the ends of the ranges.
+pub fn corner_percents(design: Recipe, ranges: [Range], wavelength: Int) -> List<F64> {
+  List.filled_by(1 << ranges.size, corner => {
+    nanometers = List.filled_by(ranges.size, at => {
+      F64(if ((corner >> at) & 1) == 1 { ranges[at].high } else { ranges[at].low })
+    })
+
+    percent(design, nanometers, wavelength)
+  })
 }
 
 // Whether one lens, with exactly these thicknesses, is good.

@@ -1,5 +1,6 @@
 // Judges a coating whose thicknesses are only known to lie in ranges, one for each layer.
-import ./optics { Stack }
+import ./corners { is_corner }
+import ./optics { Extremes, Stack, is_between }
 import ./recipe { Recipe }
 import ./thickness { Nm, Range }
 
@@ -11,6 +12,18 @@ pub fn is_met(design: Recipe, ranges: [Range]) -> Bool {
     every wavelength in band.wavelengths() {
       every percent in tested_percents(design, ranges, wavelength) {
         band.min_percent <= percent <= band.max_percent
+      }
+    }
+  }
+
+  // With up to 12 uncertain layers, a coating that passes is good at every combination of their
+  // ends.
+  claim every corner: Stack {
+    if result and corners.are_all_tried(ranges) and is_corner(corner, design, ranges) {
+      every band in design.tolerance {
+        every wavelength in band.wavelengths() {
+          band.min_percent <= percent_reflected(corner, wavelength) <= band.max_percent
+        }
       }
     }
   }
@@ -29,7 +42,22 @@ pub fn tested_percents(design: Recipe, ranges: [Range], wavelength: Int) -> List
     covers_sweeps(result, anchor, ranges, wavelength)
   }
 
-  anchors(design, ranges, wavelength).flat_map(anchor => sweep(anchor, ranges, wavelength))
+  // So no corner reflects less than all of them, or more.
+  claim every corner: Stack {
+    if corners.are_all_tried(ranges) and is_corner(corner, design, ranges) {
+      any least in result {
+        any most in result {
+          is_between(percent_reflected(corner, wavelength), least, most)
+        }
+      }
+    }
+  }
+
+  stacks = anchors(design, ranges, wavelength)
+  percents = stacks.flat_map(anchor => sweep(anchor, ranges, wavelength))
+  prove includes(percents, percent_reflected(stacks[0], wavelength))
+  prove includes(percents, percent_reflected(stacks[stacks.size - 1], wavelength))
+  percents
 }
 
 // The anchor isn't left out, and nor is any sample of an uncertain layer.
@@ -57,50 +85,76 @@ fn sweep(anchor: Stack, ranges: [Range], wavelength: Int) -> List<F64> {
   percents
 }
 
-// The coating with each layer in the middle of its range, and the two with each layer at one end
-// that reflect the most and the least of this color.
-pub fn anchors(design: Recipe, ranges: [Range], wavelength: Int) -> List<Stack> {
+// The corner that reflects the least of this color, the coating with each layer in the middle of
+// its range, and the corner that reflects the most.
+fn anchors(design: Recipe, ranges: [Range], wavelength: Int) -> List<Stack> {
   require ranges.size == design.layers.size
 
-  // With no anchor, nothing would be tested, and any coating would pass.
   claim result.size > 0
-
-  middle = design.stack(ranges.map(range => range.middle()))
-  var corners = outline(middle, ranges, wavelength)
-  if corners.is_empty() { return [middle] }
-  corners.sort_by(corner => corner.percent)
-  [middle, corners[0].stack, corners[corners.size - 1].stack]
-}
-
-type Corner { stack: Stack, percent: F64 }
-
-// Each uncertain layer moves the reflected amplitude along a short line, so together they cover a
-// polygon with two corners for each. Those are the only combinations of ends that can be extreme.
-// The signs of the slopes aren't enough to pick one: where little is reflected, they can miss the
-// brightest corner by a tenth.
-fn outline(middle: Stack, ranges: [Range], wavelength: Int) -> List<Corner> {
-  uncertain = List.filled_by(ranges.size, at => at).filter(at => not ranges[at].is_exact())
-  pulls = middle.pulls(F64(wavelength))
-  var corners = List<Corner>()
-  for edge in uncertain {
-    for side in [false, true] {
-      var stack = copy middle
-      for at in uncertain {
-        is_high = pulls[at].is_left_of(pulls[edge]) == side
-        stack.films[at].nanometers = F64(if is_high { ranges[at].high } else { ranges[at].low })
-      }
-
-      corners.push(Corner { percent: percent_reflected(stack, wavelength), stack })
+  claim is_corner(result[0], design, ranges) and is_corner(result[result.size - 1], design, ranges)
+  claim every corner: Stack {
+    if corners.are_all_tried(ranges) and is_corner(corner, design, ranges) {
+      is_between(
+        percent_reflected(corner, wavelength),
+        percent_reflected(result[0], wavelength),
+        percent_reflected(result[result.size - 1], wavelength),
+      )
     }
   }
 
-  corners
+  claim ranges.all(range => range.is_exact())
+    or identical(result[1], design.stack(ranges.map(range => range.middle())))
+
+  extremes = corners.extremes(design, ranges, F64(wavelength))
+  prove if ranges.all(range => range.is_exact()) {
+    identical(extremes.dimmest, extremes.brightest)
+  } by {
+    prove every at, film in extremes.dimmest.films { identical(film, extremes.brightest.films[at]) }
+    prove identical(extremes.dimmest.films, extremes.brightest.films)
+  }
+
+  prove every corner: Stack {
+    if extremes.encloses(corner, F64(wavelength)) {
+      is_between(
+        percent_reflected(corner, wavelength),
+        percent_reflected(extremes.dimmest, wavelength),
+        percent_reflected(extremes.brightest, wavelength),
+      )
+    }
+  } by {
+    percents_keep_order(
+      corner.reflectance(F64(wavelength)),
+      extremes.dimmest.reflectance(F64(wavelength)),
+      extremes.brightest.reflectance(F64(wavelength)),
+    )
+  }
+
+  around(extremes, design, ranges)
+}
+
+// What the search steers by. Its corners may not be the extreme ones.
+pub fn rough_anchors(design: Recipe, ranges: [Range], wavelength: Int) -> List<Stack> {
+  around(corners.rough_extremes(design, ranges, F64(wavelength)), design, ranges)
+}
+
+fn around(extremes: Extremes, design: Recipe, ranges: [Range]) -> List<Stack> {
+  if ranges.all(range => range.is_exact()) { return [extremes.brightest] }
+  [extremes.dimmest, design.stack(ranges.map(range => range.middle())), extremes.brightest]
 }
 
 pub fn percent_reflected(stack: Stack, wavelength: Int) -> F64 {
-  // Rounding can lift a perfect mirror just above 1, which a limit of 100% mustn't refuse.
-  share = stack.reflectance(F64(wavelength))
+  as_percent(stack.reflectance(F64(wavelength)))
+}
+
+// Rounding can lift a perfect mirror just above 1, which a limit of 100% mustn't refuse.
+fn as_percent(share: F64) -> F64 {
   if share > 1.0 { 100.0 } else { share * 100.0 }
+}
+
+proof fn percents_keep_order(share: F64, least: F64, most: F64) {
+  require is_between(share, least, most)
+
+  claim is_between(as_percent(share), as_percent(least), as_percent(most))
 }
 
 fn percent_with(anchor: Stack, at: Int, nm: Nm, wavelength: Int) -> F64 {

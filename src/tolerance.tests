@@ -1,4 +1,5 @@
 import ./recipe { Band }
+import ./report
 import ./samples
 import ./textbook
 
@@ -53,14 +54,7 @@ test "a perfect mirror is within a limit of 100%" {
 
 // What the example reflects at every combination of the ends of its six ranges.
 fn corner_percents(ranges: [Range], wavelength: Int) -> List<F64> {
-  design = samples.antireflection()
-  List.filled_by(64, corner => {
-    nanometers = List.filled_by(6, at => {
-      F64(if ((corner >> at) & 1) == 1 { ranges[at].high } else { ranges[at].low })
-    })
-
-    textbook.percent(design, nanometers, wavelength)
-  })
+  textbook.corner_percents(samples.antireflection(), ranges, wavelength)
 }
 
 type LayerIndex = Int where 0 <= it < 6
@@ -100,5 +94,51 @@ test "where a coating reflects strongly, the dimmest combination is found too" {
     for corner in corner_percents(ranges, wavelength) {
       expect tested.any(percent => percent < corner + 1e-9)
     }
+  }
+}
+
+// These ranges are wide enough to bend. The brightest corner reflects 21.8027% at 531 nm, and was
+// once taken to be one that reflects 21.5758%.
+test "three wide ranges fail if one combination of their ends does" {
+  var design = samples.of_indexes(1.58, [2.103, 1.999, 1.999, 2.285, 1.999])
+  design.tolerance = [
+    Band { from_nm: 531, to_nm: 561, step_nm: 20, min_percent: 11.232, max_percent: 21.744 },
+  ]
+
+  ranges = [
+    Range { low: 85.546, high: 98.674 },
+    Range { low: 86.034, high: 101.45 },
+    Range { low: 89.852, high: 112.383 },
+    Range.exactly(118.586),
+    Range.exactly(53.797),
+  ]
+
+  expect not textbook.is_in_tolerance(design, [85.546, 101.45, 89.852, 118.586, 53.797])
+  expect not is_met(design, ranges)
+  expect tested_percents(design, ranges, 531).any(percent => percent.to_fixed(4) == "21.8027")
+
+  // The sweeps from that corner find the brightest coating that's anywhere in the ranges.
+  expect report.spectrum(design, ranges).lines()[1].contains(" to 21.8392 ")
+  design.tolerance[0].max_percent = 21.84
+  expect is_met(design, ranges)
+}
+
+// Each layer has an index from 1.3 to 2.6, and a range that starts below 256 nm and is up to 32 nm
+// wide.
+type Doubts = List<(u8, u8, u8)> where 1 <= it.size <= 6
+
+test "whatever the films and their ranges, the dimmest and brightest ends are tested" (
+  doubts: Doubts,
+  color: u8,
+) {
+  design = samples.of_indexes(1.52, doubts.map(((index, _, _)) => 1.3 + F64(index) / 200.0))
+  ranges = doubts.map(((_, low, width)) => {
+    Range { low: Nm(1) * Int(low), high: Nm(1) * Int(low) + Nm.units(Int(width) * 125) }
+  })
+
+  tested = tested_percents(design, ranges, 420 + Int(color))
+  percents = textbook.corner_percents(design, ranges, 420 + Int(color)).sorted_by(each => each)
+  for wanted in [percents[0], percents[percents.size - 1]] {
+    expect tested.any(percent => (percent - wanted).abs() < 1e-9)
   }
 }

@@ -50,8 +50,8 @@ pub spec fn Extremes.encloses(self, stack: Stack, wavelength: F64) -> Bool {
 }
 
 // A NaN counts as the most, so that no tolerance would pass it.
-spec fn is_between(share: F64, least: F64, most: F64) -> Bool {
-  most.is_nan() or least <= share <= most
+pub spec fn is_between(value: F64, least: F64, most: F64) -> Bool {
+  most.is_nan() or least <= value <= most
 }
 
 fn find_least_and_most(shares: [F64]) -> (Size, Size) {
