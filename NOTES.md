@@ -9,7 +9,9 @@
 - **Which thicknesses are "tested" when several layers were interrupted?** Every combination would
   be too many. So for each color, each layer's range is swept in steps of 0.25 nm, with the others
   at their middles, and at the ends that make the lens reflect most and least. For up to 12 such
-  layers, those ends are found by trying every combination. For more they're estimated.
+  layers, those ends are found by trying every combination. For more, they're searched for 8
+  layers at a time, which can miss. We accept that rather than strip lenses that are very likely
+  good. Should a run with 13 or more interrupted layers be stripped instead?
 
 ## Rules that must always hold
 1. A finished layer is never deposited again.

@@ -10,6 +10,9 @@ const most_combined = 12
 // The same, for the search, which looks at thousands of plans.
 const most_combined_roughly = 6
 
+// With too many to try, a guess is improved this many neighboring layers at a time.
+const group_size = 8
+
 pub spec fn is_corner(stack: Stack, design: Recipe, ranges: [Range]) -> Bool {
   identical(stack.glass_index, design.glass_index)
     and stack.films.size == ranges.size == design.layers.size
@@ -39,7 +42,11 @@ pub fn extremes(design: Recipe, ranges: [Range], wavelength: F64) -> Extremes {
     return try_all(design, ranges, wavelength)
   }
 
-  guess(design, ranges, wavelength)
+  start = guess(design, ranges, wavelength)
+  Extremes {
+    dimmest: climb(start.dimmest, :dimmer, design, ranges, wavelength),
+    brightest: climb(start.brightest, :brighter, design, ranges, wavelength),
+  }
 }
 
 // This is quicker, and may miss. So it's only for proposing a plan, and never for accepting one.
@@ -103,4 +110,47 @@ fn guess(design: Recipe, ranges: [Range], wavelength: F64) -> Extremes {
 
   outline.sort_by(corner => corner.share)
   Extremes { dimmest: outline[0].stack, brightest: outline[outline.size - 1].stack }
+}
+
+type Direction = dimmer | brighter
+
+// Tries every combination of each group's ends, until no group does better. The groups overlap by
+// half. That can still stop short of the extreme, but never does worse than where it started.
+fn climb(
+  start: Stack,
+  direction: Direction,
+  design: Recipe,
+  ranges: [Range],
+  wavelength: F64,
+) -> Stack {
+  proved require is_corner(start, design, ranges)
+
+  claim is_corner(result, design, ranges)
+
+  uncertain = uncertain_layers(ranges)
+  var best = copy start
+  loop {
+    invariant is_corner(best, design, ranges)
+
+    before = best.reflectance(wavelength)
+    for first in 0..uncertain.size - group_size / 2 by group_size / 2 {
+      invariant is_corner(best, design, ranges)
+
+      group = uncertain[first..].first_items(group_size)
+      found = best.extreme_variants(other_ends(best, ranges, group), wavelength)
+      best = if direction is :brighter { found.brightest } else { found.dimmest }
+    }
+
+    after = best.reflectance(wavelength)
+    is_better = if direction is :brighter { after > before } else { after < before }
+    if not is_better { return best }
+  }
+}
+
+// For each layer in the group, the end of its range that the corner doesn't have.
+fn other_ends(corner: Stack, ranges: [Range], group: [Int]) -> List<F64?> {
+  List.filled_by(ranges.size, at => {
+    (low, high) = (F64(ranges[at].low), F64(ranges[at].high))
+    if not group.has(at) { none } else if corner.films[at].nanometers == low { high } else { low }
+  })
 }
