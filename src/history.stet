@@ -26,13 +26,41 @@ pub data Damaged { line_number: Int }
 
 pub data Line { text: Text, checksum: u32 }
 
-pub fn Header.line(self) -> Line { seal(0, json.encode(self)) }
+// Whether the text is one line that says just this value, and follows a line with that checksum.
+pub spec fn is_line_of<T: Json>(text: [u8], previous_checksum: u32, value: T) -> Bool {
+  text == sealed(previous_checksum, record_in(text)) and json.spells(record_in(text), value)
+}
+
+// The checksum that the next line continues from.
+pub spec fn checksum_of(text: [u8], previous_checksum: u32) -> u32 {
+  crc.crc32c_of(previous_checksum, record_in(text))
+}
+
+spec fn sealed(previous_checksum: u32, record: [u8]) -> [u8] {
+  Int(crc.crc32c_of(previous_checksum, record)).hex(8).bytes + [' '] + record + ['\n']
+}
+
+spec fn record_in(text: [u8]) -> [u8] {
+  if text.size < 10 { [] } else { text[9..text.size - 1] }
+}
+
+pub fn Header.line(self) -> Line {
+  claim is_line_of(result.text, 0, self) and result.checksum == checksum_of(result.text, 0)
+
+  seal(0, json.encode(self))
+}
 
 pub fn Entry.line(self, previous_checksum: u32) -> Line {
+  claim is_line_of(result.text, previous_checksum, self)
+  claim result.checksum == checksum_of(result.text, previous_checksum)
+
   seal(previous_checksum, json.encode(self))
 }
 
 fn seal(previous_checksum: u32, record: Str) -> Line {
+  claim result.text == sealed(previous_checksum, record) and record_in(result.text) == record
+  claim result.checksum == checksum_of(result.text, previous_checksum)
+
   checksum = crc.crc32c(previous_checksum, record)
   Line { text: "{Int(checksum).hex(8)} {record}\n", checksum }
 }
@@ -41,6 +69,18 @@ type Unsealed { record: [u8], checksum: u32, size: Size }
 
 // Returns the first line of `bytes`, if it's whole.
 fn unseal(previous_checksum: u32, bytes: [u8]) -> Unsealed? {
+  claim if result is some(line) {
+    line.size <= bytes.size
+      and bytes[..line.size] == sealed(previous_checksum, line.record)
+      and line.checksum == crc.crc32c_of(previous_checksum, line.record)
+  }
+
+  claim every record: List<u8> {
+    if not record.has('\n') and sealed(previous_checksum, record).is_prefix_of(bytes) {
+      result is some(line) and line.record == record
+    }
+  }
+
   end = try bytes.find('\n')
   (stated, some(record)) = bytes[..end].cut(' ') else return none
   checksum = crc.crc32c(previous_checksum, record)

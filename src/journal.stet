@@ -38,6 +38,14 @@ const lock_wait = 2s
 fn file_in(folder: Path) -> Path { "{folder}/journal" }
 
 pub fn create(folder: Path, header: Header) {
+  // A journal starts as its header's line, and never replaces another.
+  claim never uses files except [io.make_folders, io.save_new]
+  claim if succeeds {
+    last io.save_new(path, text) returned _
+      and path == file_in(folder)
+      and history.is_line_of(text, 0, header)
+  }
+
   io.make_folders(folder)
   io.save_new(file_in(folder), header.line().text) catch io.Error { reason: :exists, .. } {
     fail Refusal.exists
@@ -48,6 +56,8 @@ pub data Snapshot { history: History, has_controller: Bool }
 
 // Reads a run without disturbing its controller, if it has one.
 pub fn read(folder: Path) -> Snapshot {
+  claim never uses files except [io.read, io.lock]
+
   _lock = io.lock("{folder}/", 0s, shared: true) catch io.Error { reason: :busy, .. } {
     return Snapshot { history: history.replay(io.read(file_in(folder))), has_controller: true }
   }
@@ -62,6 +72,22 @@ pub fn Journal.open(folder: Path) -> Journal {
       and last history.replay(_) returned past
       and last io.save(_, saved, _) returned _
       and saved == found[..past.size]
+  }
+
+  // The journal goes on from just what that file says, and adds to the same file.
+  claim before history.replay(bytes) {
+    last io.read(path, _) returned found and path == file_in(folder) and found == bytes
+  }
+
+  claim before io.open_appender(path, _) {
+    path == file_in(folder) and last io.save(saved, _, _) returned _ and saved == path
+  }
+
+  claim if succeeds {
+    last history.replay(_) returned past
+      and identical(result.run, past.run)
+      and result.id == past.header.run
+      and result.checksum == past.checksum
   }
 
   // The system releases the lock however this process ends, so a crash doesn't leave it stale.
@@ -119,6 +145,20 @@ pub fn Journal.record(edit self, event: Event) {
       and open.layer == old @run.finished.size + 1
       and open.revision == old @run.revision
       and open.limit == old @run.remaining[0]
+  }
+
+  // Just one line is added. It says this event, and its checksum continues from the line before.
+  claim io.Appender.add.calls.size <= 1
+  claim never uses files except [io.Appender.add, io.Appender.sync]
+  claim before io.Appender.add(_, text) {
+    any entry: Entry {
+      entry.event == event and history.is_line_of(text, old @checksum, entry)
+    }
+  }
+
+  claim if succeeds {
+    last io.Appender.add(_, text) returned _
+      and @checksum == history.checksum_of(text, old @checksum)
   }
 
   // The recipe that's in force changes only by a rescue, and nothing changes without a sync.

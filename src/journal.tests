@@ -29,6 +29,28 @@ test "a second controller is refused, and a reader isn't" {
   expect read("run").has_controller and read("run").history.run == journal.run
 }
 
+test "after each kind of event, the file says just what was recorded" {
+  create_example()
+  var journal = Journal.open("run"), told = List<Event>()
+  for step in 0..10 {
+    event: Event = match step {
+      0 | 7 => :exposure(journal.run.next_exposure(1))
+      1 | 8 => :interrupted(journal.run.bounded_layer())
+      2 => :rescue(Rescue { revision: 1, remaining: [13.5, 39.1, 49.1, 21.1, 35.5, 104.7] })
+      3 => :paused
+      4 => :exposure(journal.run.next_exposure(60))
+      5 => :reading(events.Reading { step: 2, growth: 13.5 })
+      6 => :finished(journal.run.bounded_layer())
+      else => :strip(events.Recommendation { closest: journal.run.remaining })
+    }
+
+    journal.record(event)
+    told.push(event)
+    saved = read("run").history
+    expect saved.entries.map(entry => entry.event) == told and saved.run == journal.run
+  }
+}
+
 test "a rescue that's out of tolerance isn't written" {
   create_example()
   var journal = Journal.open("run")
