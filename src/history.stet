@@ -93,6 +93,23 @@ fn unseal(previous_checksum: u32, bytes: [u8]) -> Unsealed? {
 pub fn replay(bytes: [u8]) -> History {
   claim if succeeds { result.size <= bytes.size }
 
+  // The run starts from the header that was written.
+  claim if succeeds { identical(result.run.design, result.header.recipe) }
+  claim every text: List<u8> {
+    every written: Header {
+      if succeeds and is_line_of(text, 0, written) and text.is_prefix_of(bytes) {
+        json.is_copy(result.header, written)
+      }
+    }
+  }
+
+  // It reads on until no whole line is left, and returns what that came to.
+  claim if succeeds {
+    last History.read_line(read, source) returned false
+      and identical(result, read)
+      and source == bytes
+  }
+
   first = unseal(0, bytes) else fail Damaged { line_number: 1 }
   header = json.decode_saved<Header>(first.record) catch _ { fail Damaged { line_number: 1 } }
   var history = History {
@@ -103,20 +120,43 @@ pub fn replay(bytes: [u8]) -> History {
     size: first.size,
   }
 
-  while unseal(history.checksum, bytes[history.size..]) is some(line) {
-    history.add(line) catch _ { fail history.damage_at_next_line() }
-  }
+  while history.read_line(bytes) {}
 
   rest = bytes[history.size..]
   if rest.find('\n') is some(end) and end + 1 < rest.size { fail history.damage_at_next_line() }
   history
 }
 
-fn History.add(edit self, line: Unsealed) {
-  entry = json.decode_saved<Entry>(line.record)
-  @run.apply(entry.event)
+// Applies the next line of the journal, or returns false if there's no whole one.
+fn History.read_line(edit self, bytes: [u8]) -> Bool {
+  require @size <= bytes.size
+
+  claim @size <= bytes.size and identical(@header, old @header)
+  claim identical(@run.design, old @run.design)
+  claim if succeeds and not result { identical(self, old self) }
+
+  // A line that was written for an entry is read back as that entry, and its event is applied.
+  claim every text: List<u8> {
+    every entry: Entry {
+      if is_line_of(text, old @checksum, entry)
+          and text.is_prefix_of(bytes[old @size..])
+          and (old @run).allows(entry.event) {
+        succeeds
+          and result
+          and @entries == old @entries + [entry]
+          and identical(@run, (old @run).after(entry.event))
+          and @checksum == checksum_of(text, old @checksum)
+          and @size == old @size + text.size
+      }
+    }
+  }
+
+  line = unseal(@checksum, bytes[@size..]) else return false
+  entry = json.decode_saved<Entry>(line.record) catch _ { fail @damage_at_next_line() }
+  @run.apply(entry.event) catch _ { fail @damage_at_next_line() }
   @entries.push(entry)
   (@checksum, @size) = (line.checksum, @size + line.size)
+  true
 }
 
 fn History.damage_at_next_line(self) -> Damaged { Damaged { line_number: @entries.size + 2 } }

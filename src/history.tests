@@ -69,3 +69,9 @@ test "lines that were dropped or swapped are damage" {
 test "a whole line that breaks the run's rules is damage, even at the end" {
   expect replay(lines_of(story() + [story()[3]]).join("")) fails Damaged { line_number: 8 }
 }
+
+test "a line with the right checksum is damage if it isn't a record of its kind" {
+  expect replay(seal(0, "\{}").text) fails Damaged { line_number: 1 }
+  first = header().line()
+  expect replay(first.text + seal(first.checksum, "\{}").text) fails Damaged { line_number: 2 }
+}

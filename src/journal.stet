@@ -119,15 +119,6 @@ pub fn Journal.open(folder: Path) -> Journal {
   }
 }
 
-fn after_event(run: Run, event: Event) -> Run {
-  var next = copy run
-  next.apply(event) catch _ {
-    panic("the controller only records an event that may come next")
-  }
-
-  next
-}
-
 // Makes the event durable, and only then applies it.
 pub fn Journal.record(edit self, event: Event) {
   claim before io.Appender.add(_, _) { (old @run).allows(event) }
@@ -168,10 +159,10 @@ pub fn Journal.record(edit self, event: Event) {
     if succeeds { io.Appender.sync returned _ }
   }
 
-  claim if succeeds { identical(@run, after_event(old @run, event)) }
+  claim if succeeds { identical(@run, (old @run).after(event)) }
   claim if fails { identical(@run, old @run) }
 
-  next = after_event(@run, event)
+  next = @run.after(event)
   if event is :rescue(_) and not tolerance.is_met(next.design, next.outlook()) {
     fail Refusal.out_of_tolerance
   }

@@ -171,3 +171,10 @@ pub fn Run.apply(edit self, event: Event) {
     :strip(advice) => @phase = :condemned(advice.closest)
   }
 }
+
+// The run as it will be once the event is applied.
+pub fn Run.after(self, event: Event) -> Run {
+  var next = copy self
+  next.apply(event) catch _ { panic("only an event that may come next is passed") }
+  next
+}
