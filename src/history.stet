@@ -122,9 +122,21 @@ pub fn replay(bytes: [u8]) -> History {
 
   while history.read_line(bytes) {}
 
-  rest = bytes[history.size..]
-  if rest.find('\n') is some(end) and end + 1 < rest.size { fail history.damage_at_next_line() }
+  if is_over_a_line(history.checksum, bytes[history.size..]) { fail history.damage_at_next_line() }
   history
+}
+
+// Whether these bytes go on past the end of a line, even one whose newline was damaged.
+fn is_over_a_line(previous_checksum: u32, bytes: [u8]) -> Bool {
+  if bytes.find('\n') is some(end) and end + 1 < bytes.size { return true }
+  (stated, some(text)) = bytes.cut(' ') else return false
+  var checksum = previous_checksum
+  for at in 0..text.size - 2 {
+    checksum = crc.crc32c(checksum, text[at..at + 1])
+    if text[at] == '}' and stated == Int(checksum).hex(8).bytes { return true }
+  }
+
+  false
 }
 
 // Applies the next line of the journal, or returns false if there's no whole one.

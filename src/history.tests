@@ -46,10 +46,19 @@ test "a journal that's cut anywhere keeps each whole line" {
 test "a changed byte is damage, unless it may be a torn last line" (position: u16, flip: u8) {
   lines = lines_of(story())
   var bytes = copy lines.join("").bytes
-  at = Int(position) % lines[..5].join("").size
+  at = Int(position) % lines[..6].join("").size
   line_number = bytes[..at].count(byte => byte == '\n') + 1
   bytes[at] ^= max(flip, 1)
   expect replay(bytes) fails damage and damage.line_number == line_number
+}
+
+test "a lost newline is damage if a line follows it, and is torn if none does" {
+  lines = lines_of(story())
+  var joined = copy lines.join("").bytes, unended = copy lines.join("").bytes
+  joined[lines[..6].join("").size - 1] = 0
+  expect replay(joined) fails Damaged { line_number: 6 }
+  unended[unended.size - 1] = 0
+  expect replay(unended).entries.size == 5
 }
 
 test "a last line with a hole in it is torn" {
