@@ -24,7 +24,9 @@ pub type Run {
 }
   claim @finished.size + @remaining.size == @design.layers.size
   claim (@phase is :complete) == @remaining.is_empty()
-  claim if @phase is :exposing(open) { open.limit == @remaining[0] }
+  claim if @phase is :exposing(open) {
+    open.limit == @remaining[0] and open.layer == @finished.size + 1 and open.step == @last_step
+  }
 
   // A finished layer is never altered.
   claim every method {
@@ -37,6 +39,13 @@ pub data OutOfOrder {}
 pub fn Run.new(take design: Recipe) -> Run {
   claim result.outlook() == result.design.as_designed()
 
+  // It starts with bare lenses.
+  claim result.phase is :ready and result.finished.is_empty()
+  claim result.revision == 0 and result.last_step == 0 and result.last_step_read == 0
+  claim every truth: List<Nm> {
+    if truth.size == result.design.layers.size and truth.all(nm => nm == 0) { result.bounds(truth) }
+  }
+
   Run { remaining: design.layers.map(layer => layer.nm), design }
 }
 
@@ -44,6 +53,10 @@ pub fn Run.layer_number(self) -> Int { @finished.size + 1 }
 
 // The current layer's thickness, with all that an exposure may have added since the last reading.
 pub fn Run.bounded_layer(self) -> Layer {
+  claim result.layer == @finished.size + 1 and result.thickness.low == @current.low
+  claim result.thickness.high
+    == @current.high + if @phase is :exposing(open) { open.most_growth() } else { 0 }
+
   unrecorded: Nm = if @phase is :exposing(open) { open.most_growth() } else { 0 }
   Layer {
     layer: @layer_number(),
@@ -97,6 +110,37 @@ pub fn Run.outlook_with(self, plan: [Amount]) -> List<Range> {
   })
 }
 
+// Whether each layer's true thickness is within its range, leaving out an exposure that's under
+// way.
+pub spec fn Run.bounds(self, truth: [Nm]) -> Bool {
+  truth.size == @design.layers.size and every at, nm in truth {
+    if at < @finished.size {
+      @finished[at].low <= nm <= @finished[at].high
+    } else if at == @finished.size {
+      @current.low <= nm <= @current.high
+    } else {
+      nm == 0
+    }
+  }
+}
+
+// Whether the lenses went from `was` to `now`, as far as the chamber's specification lets them by
+// the time of this event. An exposure adds what was read, or else anything up to the most that it
+// can.
+spec fn could_become(was: [Nm], now: [Nm], phase: Phase, event: Event) -> Bool {
+  now.size == was.size and every at, nm in now {
+    if phase is :exposing(open) and at + 1 == open.layer {
+      if event is :reading(reading) {
+        nm == was[at] + reading.growth
+      } else {
+        was[at] <= nm <= was[at] + open.most_growth()
+      }
+    } else {
+      nm == was[at]
+    }
+  }
+}
+
 // Whether the event may come next.
 pub fn Run.allows(self, event: Event) -> Bool {
   match event {
@@ -123,6 +167,38 @@ pub fn Run.apply(edit self, event: Event) {
   // Material only goes to the first unfinished layer, by the latest recipe that was applied.
   claim if succeeds and event is :exposure(open) {
     open.layer == @finished.size + 1 and open.revision == @revision and open.limit == @remaining[0]
+  }
+
+  // It's that layer's material at its own rate, and the step's number has never been used.
+  claim if succeeds and event is :exposure(open) {
+    open.material == @design.layers[@finished.size].material
+      and @design.materials.get(open.material) is some(material)
+      and open.nm_per_second == material.nm_per_second
+      and open.step == old @last_step + 1
+      and @phase == :exposing(open)
+  }
+
+  // The counts that are compared with the chamber's are of exposures, and of the last one read.
+  claim @last_step == old @last_step + if succeeds and event is :exposure(_) { 1 } else { 0 }
+  claim @last_step_read
+    == if succeeds and event is :reading(_) { @last_step } else { old @last_step_read }
+
+  // A layer is finished by that event alone, and only once it has had all that the recipe asks.
+  claim if succeeds and event is :finished(done) {
+    old @remaining[0] == 0
+      and done.thickness == old @current
+      and @finished == old @finished + [done.thickness]
+  } else {
+    @finished == old @finished
+  }
+
+  // What's really on the lenses stays within the bounds.
+  claim every was: List<Nm> {
+    every now: List<Nm> {
+      if succeeds and (old self).bounds(was) and could_become(was, now, old @phase, event) {
+        @bounds(now)
+      }
+    }
   }
 
   // A lost reading stops all deposition until a rescue, and a strip stops it for good.
