@@ -45,6 +45,20 @@ pub fn serve(folder: Path, speed: Speed) {
 }
 
 fn Chamber.obey(edit self, edit channel: Channel) {
+  // Only an order that the lenses accept is carried out, and it adds no more than its bound.
+  claim before Lenses.deposit(batch, order, nm) {
+    batch.accepts(order) and nm <= order.exposure.most_growth()
+  }
+
+  // A reading is exact, and is only given once the lenses are saved with that growth on them.
+  claim before Channel.send<Reading>(_, reading) {
+    last Lenses.deposit(batch, order, nm) returned _
+      and reading.step == order.exposure.step
+      and reading.growth == nm
+      and last save_lenses(_, saved) returned _
+      and saved == batch
+  }
+
   channel.send(Greeting { run: @lenses.run, last_step: @lenses.last_step })
   while channel.receive<Order>() is some(order) {
     if not @lenses.accepts(order) { fail error.other("its order was stale, or another run's") }

@@ -18,6 +18,17 @@ import ./run { Run }
 pub fn coat(edit log: Journal, chamber: Path) -> SignalKind? {
   claim before Link.expose(_, _, _) { last mismatch returned none }
 
+  // It's this journal and this chamber that are compared, and before anything is recorded.
+  claim Link.connect.calls.size <= 1
+  claim before mismatch(greeting, id, run) {
+    (any Link.connect returned link { greeting == link.greeting })
+      and id == old log.id
+      and identical(run, old log.run)
+  }
+
+  claim before Journal.record(_, _) { last mismatch returned none }
+  claim before Link.expose(_, id, _) { id == old log.id }
+
   if log.run.phase is :complete | :condemned(_) { return none }
   var connection = Link.connect(chamber)
   if mismatch(connection.greeting, log.id, log.run) is some(reason) { fail reason }
@@ -65,6 +76,11 @@ pub fn recover(edit log: Journal) {
 fn deposit_layer(edit log: Journal, edit connection: Link, signals: SignalQueue) -> SignalKind? {
   // A recorded exposure is never sent twice.
   claim before Link.expose(_, _, _) { Link.expose.calls.size < Journal.record.calls.size }
+
+  // A reading is recorded just as the chamber gave it.
+  claim before Journal.record(_, event) {
+    if event is :reading(reading) { last Link.expose returned given and given == reading }
+  }
 
   seconds = pacing.seconds_between_readings(log.run)
   while log.run.remaining[0] > 0 {

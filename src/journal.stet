@@ -161,6 +161,7 @@ pub fn Journal.record(edit self, event: Event) {
 
   claim if succeeds { identical(@run, (old @run).after(event)) }
   claim if fails { identical(@run, old @run) }
+  claim @id == old @id
 
   next = @run.after(event)
   if event is :rescue(_) and not tolerance.is_met(next.design, next.outlook()) {

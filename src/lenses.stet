@@ -27,6 +27,11 @@ pub fn Lenses.accepts(self, order: Order) -> Bool {
 
 // Material lands on top of what's there, whichever layer the controller means it for.
 pub fn Lenses.deposit(edit self, order: Order, nm: Amount) {
+  // From now on this order is refused, as are earlier ones and other runs'.
+  claim every next: Order {
+    @accepts(next) == (next.run == order.run and next.exposure.step > order.exposure.step)
+  }
+
   open = order.exposure
   (@run, @last_step, @revision) = (order.run, open.step, open.revision)
   if @coats.last()?.layer != open.layer {

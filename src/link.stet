@@ -16,6 +16,12 @@ const startup_time = 5s
 pub unique type Link { pub readonly greeting: Greeting, channel: Channel }
 
 pub fn Link.connect(chamber: Path) -> Link {
+  // It only listens, and keeps the greeting as it came.
+  claim never uses network except [net.connect_at, Channel.receive]
+  claim if succeeds {
+    last Channel.receive<Greeting> returned some(given) and result.greeting == given
+  }
+
   var channel = Channel.new(dial(chamber))
   greeting = tasks.limit_waits(patience, () => channel.receive<Greeting>()) catch e {
     fail error.other("the chamber didn't answer, and may be busy with another run: {e}")
@@ -38,6 +44,14 @@ fn dial(chamber: Path) -> net.Conn {
 
 // Has the chamber deposit, and waits for its reading. After a failure it may have deposited or not.
 pub fn Link.expose(edit self, run: RunId, exposure: Exposure) -> Reading {
+  // It sends just this exposure, at most once, and returns the chamber's answer.
+  claim never uses network except [Channel.send, Channel.receive]
+  claim Channel.send.calls.size <= 1
+  claim before Channel.send<Order>(_, order) { order.run == run and order.exposure == exposure }
+  claim if succeeds {
+    last Channel.receive<Reading> returned some(given) and result == given
+  }
+
   reading = tasks.limit_waits(Duration.from_seconds(exposure.seconds) + patience, () => {
     @channel.send(Order { run, exposure })
     @channel.receive<Reading>()
