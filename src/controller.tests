@@ -1,3 +1,5 @@
+import io
+import net
 import server/scenarios { CommandResult, read_file, run_command, start_command, wait, write_file }
 import ./events { Rescue }
 import ./samples
@@ -125,5 +127,30 @@ test "a rescue or a first recipe that's read back isn't followed if it misses to
     expect read_file("run/journal") == saved and true_lenses().coats.is_empty()
     expect run_command("status run").stdout.contains("out of tolerance")
     expect run_command("history run").stdout.lines().size == told.size + 1
+  })
+}
+
+// Plays a chamber in the folder `faulty`, which gives this answer to its first order.
+fn answer_once(reading: events.Reading) {
+  io.make_folders("faulty")
+  listener = net.listen_at("faulty/socket")
+  :ok(connection) = listener.next_client() else panic("the controller connects")
+  var channel = protocol.Channel.new(take connection)
+  channel.send(Greeting {})
+  expect channel.receive<protocol.Order>()?.exposure.step == 1
+  channel.send(reading)
+  expect channel.receive<protocol.Order>() is none
+}
+
+test "a reading that doesn't fit its exposure isn't recorded, and nothing more is asked for" {
+  with_run(samples.hasty_json, _ => {
+    (step, growth) = each((1, thickness.Nm.units(6601)), (2, thickness.Nm(6)))
+    controller = start_command("run run --chamber faulty")
+    scenarios.main_host().run_function(() => {
+      answer_once(events.Reading { step, growth }) catch e { panic("the chamber failed: {e}") }
+    })
+
+    expect controller.wait_for_exit(1m) == 3 and controller.stderr().contains("doesn't fit")
+    expect saved_history().entries.size == 1 and saved_history().run.phase is :exposing(_)
   })
 }

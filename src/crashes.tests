@@ -117,3 +117,16 @@ test "two controllers that start at once deposit each layer once" {
     expect saved_history().run.revision == 0
   })
 }
+
+test "two rescues that start at once save one decision" {
+  with_run(samples.hasty_json, _ => {
+    kill_controller_after(0.5s)
+    results = simulate(only: [], () => tasks.map_index(2, _ => run_command("rescue run")))
+    expect results.any(result => result.exit_code == 0)
+    expect results.all(
+      result => result.exit_code == 0 or result.stderr.contains("another controller")
+    )
+    expect saved_history().entries.size == 3 and saved_history().run.revision == 1
+    check_rules()
+  })
+}

@@ -86,3 +86,50 @@ test "whatever is interrupted, a rescue holds at the ends of the doubt and betwe
     expect holds(run, found.remaining, [0.0, 0.3, 0.5, 0.9, 1.0])
   }
 }
+
+test "a lens that would reflect too little is rescued by the later layers" {
+  var design = samples.of_indexes(1.52, [2.35, 1.46, 2.35, 1.46, 2.35])
+  for edit layer in design.layers {
+    layer.nm = if layer.material == "n2.35" { 45 } else { 80 }
+  }
+
+  least = textbook.percent(design, design.layers.map(layer => F64(layer.nm)), 550) - 0.1
+  design.tolerance[0].min_percent = least
+  run = samples.interrupted(design, layer: 2, seconds: 10)
+  expect not holds(run, centered_plan(run), [0.0, 1.0])
+  expect rescue_of(run) is some(plan) and holds(run, plan, [0.0, 0.25, 0.5, 0.75, 1.0])
+}
+
+// Five films, each with an index from 1.3 to 2.6. The first four are interrupted, and lose up to
+// 22 nm each. The band is up to 13% either side of what the design reflects.
+test "whatever the films, and however many were interrupted, a rescue holds at every corner" (
+  indexes: [u8; 5],
+  lost: [u8; 4],
+  slack: u8,
+) {
+  var design = samples.of_indexes(1.58, indexes.map(index => 1.3 + F64(index) / 200.0))
+  designed = textbook.percent(design, List.filled(5, 100.0), 550)
+  room = 0.25 + F64(slack) / 20.0
+  design.tolerance = [
+    Band {
+      from_nm: 550,
+      to_nm: 550,
+      min_percent: max(designed - room, 0.0),
+      max_percent: min(designed + room, 100.0),
+    },
+  ]
+
+  var run = Run.new(design)
+  for at, seconds in lost {
+    samples.finish_layers(edit run, at)
+    if run.remaining[0] == 0 { continue }
+    samples.interrupt(edit run, 1 + Int(seconds) % 20)
+    samples.apply(edit run, decide(run))
+    if run.phase is :condemned(_) { return }
+    for percent in textbook.corner_percents(design, run.outlook(), 550) {
+      expect design.tolerance[0].min_percent - 1e-9
+        <= percent
+        <= design.tolerance[0].max_percent + 1e-9
+    }
+  }
+}
