@@ -93,8 +93,6 @@ fn guess(design: Recipe, ranges: [Range], wavelength: F64) -> Extremes {
     invariant every corner in outline { is_corner(corner.stack, design, ranges) }
 
     for side in [false, true] {
-      invariant every corner in outline { is_corner(corner.stack, design, ranges) }
-
       var stack = copy thinnest
       for at in uncertain {
         invariant is_corner(stack, design, ranges)

@@ -53,11 +53,7 @@ pub fn tested_percents(design: Recipe, ranges: [Range], wavelength: Int) -> List
     }
   }
 
-  stacks = anchors(design, ranges, wavelength)
-  percents = stacks.flat_map(anchor => sweep(anchor, ranges, wavelength))
-  prove includes(percents, percent_reflected(stacks[0], wavelength))
-  prove includes(percents, percent_reflected(stacks[stacks.size - 1], wavelength))
-  percents
+  anchors(design, ranges, wavelength).flat_map(anchor => sweep(anchor, ranges, wavelength))
 }
 
 // The anchor isn't left out, and nor is any sample of an uncertain layer.
@@ -106,12 +102,7 @@ fn anchors(design: Recipe, ranges: [Range], wavelength: Int) -> List<Stack> {
     or identical(result[1], design.stack(ranges.map(range => range.middle())))
 
   extremes = corners.extremes(design, ranges, F64(wavelength))
-  prove if ranges.all(range => range.is_exact()) {
-    identical(extremes.dimmest, extremes.brightest)
-  } by {
-    prove every at, film in extremes.dimmest.films { identical(film, extremes.brightest.films[at]) }
-    prove identical(extremes.dimmest.films, extremes.brightest.films)
-  }
+  prove if ranges.all(range => range.is_exact()) { identical(extremes.dimmest, extremes.brightest) }
 
   prove every corner: Stack {
     if extremes.encloses(corner, F64(wavelength)) {

@@ -63,6 +63,8 @@ fn find_least_and_most(shares: [F64]) -> (Size, Size) {
   var least = 0, most = 0
   for at, share in shares {
     invariant least <= at and most <= at and least < shares.size and most < shares.size
+
+    // The two enclose all that has been seen.
     invariant every seen in shares[..at] { is_between(seen, shares[least], shares[most]) }
 
     if share < shares[least] { least = at }
@@ -123,8 +125,7 @@ fn Stack.variant(self, others: [F64?], number: Size) -> Stack {
 
   var variant = copy self, digits = number
   for at in reverse 0..others.size {
-    invariant @has_variant(others, variant)
-    invariant every below in 0..at { identical(variant.films[below], @films[below]) }
+    // What's left of the number is the number of the films that are left.
     invariant every done: Stack {
       if done.films.size == others.size
           and (every above in at..others.size {
