@@ -1,6 +1,6 @@
 // Judges a coating whose thicknesses are only known to lie in ranges, one for each layer.
 import ./corners { is_corner }
-import ./optics { Extremes, Stack, is_between }
+import ./optics { Extremes, Film, Stack, is_between }
 import ./recipe { Recipe }
 import ./thickness { Nm, Range }
 
@@ -59,7 +59,7 @@ pub fn tested_percents(design: Recipe, ranges: [Range], wavelength: Int) -> List
 // The anchor isn't left out, and nor is any sample of an uncertain layer.
 spec fn covers_sweeps(percents: [F64], anchor: Stack, ranges: [Range], wavelength: Int) -> Bool {
   includes(percents, percent_reflected(anchor, wavelength)) and every at, range in ranges {
-    range.is_exact() or every nm in range.samples() {
+    range.low == range.high or every nm in range.samples() {
       includes(percents, percent_with(anchor, at, nm, wavelength))
     }
   }
@@ -149,6 +149,19 @@ proof fn percents_keep_order(share: F64, least: F64, most: F64) {
 }
 
 fn percent_with(anchor: Stack, at: Int, nm: Nm, wavelength: Int) -> F64 {
+  require 0 <= at < anchor.films.size
+
+  // It's the anchor, with just that layer at that thickness.
+  claim every swept: Stack {
+    if identical(swept.glass_index, anchor.glass_index)
+        and identical(swept.films, anchor.films.with_item_at(at, Film {
+          ..anchor.films[at],
+          nanometers: F64(nm),
+        })) {
+      identical(result, percent_reflected(swept, wavelength))
+    }
+  }
+
   var stack = copy anchor
   stack.films[at].nanometers = F64(nm)
   percent_reflected(stack, wavelength)
