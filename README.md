@@ -23,7 +23,8 @@ rescues it:
 
 Ctrl-C, SIGTERM or SIGHUP pauses `run` after its next reading, so no rescue is needed. The exit code
 is 1 if the lenses should be stripped or a recipe misses its tolerance, 2 for a bad command or
-recipe, and 3 for trouble with the disk, the journal or the chamber.
+recipe, and 3 for trouble with the disk, the journal or the chamber. That includes a journal whose
+recipe turns out to miss its tolerance when it's read back.
 
 ## A recipe
 [examples/antireflection.json](examples/antireflection.json) is one. Lengths have up to three
@@ -47,24 +48,45 @@ across that range, and across any that earlier crashes left. With 101 layers and
 rescue takes under a second, and giving up takes about five.
 
 ## What's proved
-- The chamber is only asked for an exposure that the journal has just accepted and synced. The
-  journal accepts one only for the first unfinished layer, by the recipe that's in force. A revised
-  recipe comes into force only once it's been written and synced.
-- No event alters a finished layer, whether it's new or replayed.
-- A rescue is written only if it's within tolerance at every tested color and thickness. That's
-  checked on every write. Colors are tested at both edges of each band and at most a step apart, and
-  each uncertain layer at both ends of its range and at most 0.25 nm apart.
-- Unless it's interrupted again, a run ends at just the thicknesses that its rescue was tested on.
-- An interrupted layer's range widens by the most that its exposure can deposit, and the
-  simulator's formula for growth never gives more.
+**Depositing**
+- The chamber is only sent an exposure that the journal has just accepted and synced, and only once.
+  The journal accepts one only for the first unfinished layer, in that layer's material, by the
+  recipe that's in force. A revised recipe comes into force only once it's been written and synced.
 - Once a reading is lost, no exposure is accepted before a rescue, and none ever after a
-  recommendation to strip. None is sent if the chamber's count of exposures contradicts the journal.
+  recommendation to strip. `run` records and sends nothing if the chamber says that its lenses are
+  another run's, or its count of exposures contradicts the journal.
+- No event alters a finished layer, whether it's new or replayed.
+- If the true thicknesses are within the journal's bounds before an event, they are after it. That
+  assumes a chamber that reads exactly, and deposits at most 10% too fast and only what it's asked.
+  The simulator is proved to keep to that rate, and to report just what it deposited.
+
+**Tolerance**
+- An open journal lets a recipe be followed only if it's within tolerance at every tested color and
+  thickness. That's checked when a rescue is written, and again whenever `run` or `rescue` reads the
+  journal back. Unless it's interrupted again, a run ends at just the thicknesses that were tested.
+- Colors are tested at both edges of each band and at most a step apart. Each uncertain layer is
+  tested at both ends of its range and at most 0.25 nm apart, while the others are at their middles,
+  and at each of two combinations of their ends.
+- With up to 12 uncertain layers, those two are the dimmest and the brightest of all. So a recipe
+  that passes is within tolerance at every combination of the ends.
+- These proofs take the program's own formula for reflection as given. They say nothing of a color
+  or a thickness that isn't tested, so several layers that are all partway through their ranges can
+  put a lens outside what `status` shows.
+
+**The journal**
+- Recording an event adds just one line, which says that event and continues the checksums. Read
+  back at that place, the line gives the same event, which is applied in the same way. A journal
+  that's opened goes on from all the whole lines in its file, and adds to that file.
+- These proofs are about one line or one call. They stop at the calls that write and sync.
 
 ## What's only tested
-- The optics, against the textbook's matrix method. So is the choice of thicknesses to test
-  together when several layers are uncertain, against every combination of their ends.
+- The optics, against the textbook's matrix method.
+- With 13 or more uncertain layers, the choice of the dimmest and brightest ends, which can miss. On
+  50 random coatings with ranges of up to 6 nm, it missed one or the other in 4. Wider ranges make
+  that likelier.
 - That the search finds a rescue where there is one. It may miss one, and then recommends stripping.
 - That sensitive layers are read most often.
-- That the journal's bytes read back as the events that were written, and that a restart keeps them.
+- That a whole journal survives a restart, and that damage is told from a torn last line.
+- That messages cross the socket unchanged, and what the commands print.
 - That the true lenses stay within the journal's bounds and end up in tolerance, through kills,
   power cuts, torn writes, failing disks and two controllers at once.
