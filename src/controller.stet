@@ -76,6 +76,10 @@ pub fn recover(edit log: Journal) {
 fn deposit_layer(edit log: Journal, edit connection: Link, signals: SignalQueue) -> SignalKind? {
   // A recorded exposure is never sent twice.
   claim before Link.expose(_, _, _) { Link.expose.calls.size < Journal.record.calls.size }
+  claim before Link.expose(_, _, _) { Link.expose never failed }
+  claim before Link.expose(_, _, _) {
+    after Link.expose(_, _, _) returned _ { Journal.record called }
+  }
 
   // A reading is recorded just as the chamber gave it.
   claim before Journal.record(_, event) {
