@@ -1,6 +1,7 @@
 import ./recipe { Readings, Recipe }
 import ./samples
 import ./textbook
+import ./thickness { Nm }
 
 fn pace_of_each_layer(design: Recipe) -> List<Int> {
   List.filled_by(design.layers.size, at => {
@@ -52,4 +53,15 @@ test "a loose tolerance is read as seldom as the recipe allows, and a tight one 
   expect pace_of_each_layer(design).all(seconds => seconds == 60)
   design.tolerance[0].max_percent = 0.001
   expect pace_of_each_layer(design).all(seconds => seconds == 1)
+}
+
+// At 550 nm, this filter reflects the same with its 400 nm spacer a half wave thinner or thicker.
+// In between, it's a mirror.
+test "a filter's spacer is read as often when the recipe allows long waits" {
+  var design = samples.of_indexes(1.52, [2.2, 1.375, 2.2, 1.375, 2.2, 1.375, 2.2])
+  for at, nm in [Nm(62.5), 100, 62.5, 400, 62.5, 100, 62.5] { design.layers[at].nm = nm }
+
+  design.tolerance[0].max_percent = 10.0
+  design.readings.longest_seconds = each(60, 600)
+  expect pace_of_each_layer(design)[3] == 4
 }
