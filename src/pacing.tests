@@ -65,3 +65,33 @@ test "a filter's spacer is read as often when the recipe allows long waits" {
   design.readings.longest_seconds = each(60, 600)
   expect pace_of_each_layer(design)[3] == 4
 }
+
+// Three films, each with an index from 1.3 to 2.6. The middle one is a whole number of half waves
+// thick, to within 8 nm, as a filter's is. The band is up to 8% either side of the design.
+test "whatever the films, no thickness that a lost reading leaves open moves a color too far" (
+  indexes: [u8; 3],
+  half_waves: u8,
+  slack: u8,
+  longest: Seconds,
+) {
+  var design = samples.of_indexes(1.52, indexes.map(index => 1.3 + F64(index) / 200.0))
+  half_wave = 550.0 / 2.0 / design.material_of(1).index
+  design.layers[1].nm = Nm(2) * (1 + Int(half_waves) % 4) * (half_wave / 2.0).to_int_clamped(0, 200)
+  design.readings.longest_seconds = longest
+  intended = design.layers.map(layer => F64(layer.nm))
+  designed = textbook.percent(design, intended, 550)
+  room = 0.25 + F64(slack) / 32.0
+  design.tolerance[0].max_percent = min(designed + room, 100.0)
+  design.tolerance[0].min_percent = max(designed - room, 0.0)
+
+  for at, seconds in pace_of_each_layer(design) {
+    if seconds == design.readings.shortest_seconds { continue }
+    reach = (min(1.1 * F64(seconds), intended[at]) / 2.0).floor().to_int_clamped(0, 1000)
+    for error in -reach..=reach {
+      var mistaken = copy intended
+      mistaken[at] += F64(error)
+      shift = textbook.percent(design, mistaken, 550) - designed
+      expect shift.abs() <= design.tolerance[0].width() / 4.0 + 1e-9
+    }
+  }
+}
