@@ -2,6 +2,7 @@
 // be at stake in a crash.
 import ./recipe { Seconds }
 import ./run { Run }
+import ./thickness { Range }
 import ./tolerance
 
 // How much of a band's width one lost reading may cost.
@@ -24,12 +25,16 @@ pub fn seconds_between_readings(run: Run) -> Seconds {
 }
 
 // A rescue can center the layer's range on its target, which leaves half of the doubt on each side.
+// Reflection repeats with every half wave of thickness, so the ends alone can hide a large shift.
 fn can_afford_to_lose(run: Run, seconds: Seconds) -> Bool {
   require run.phase is :ready
 
-  doubt = F64(run.next_exposure(seconds).most_growth()) / 2.0
+  doubt = run.next_exposure(seconds).most_growth().div(2, :up)
   intended = run.design.stack(run.outlook().map(range => range.middle()))
-  [-doubt, doubt].all(error => {
+
+  // The largest errors come first, since they're the likeliest to fail.
+  errors = Range { low: 0, high: doubt }.samples().reversed().flat_map(nm => [-F64(nm), F64(nm)])
+  errors.all(error => {
     var mistaken = copy intended
     mistaken.films[run.finished.size].nanometers += error
     run.design.tolerance.all(band => band.wavelengths().all(wavelength => {
