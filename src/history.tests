@@ -84,3 +84,19 @@ test "a line with the right checksum is damage if it isn't a record of its kind"
   first = header().line()
   expect replay(first.text + seal(first.checksum, "\{}").text) fails Damaged { line_number: 2 }
 }
+
+test "a sector of zeros over the last few lines is damage, and not one torn line" {
+  lines = lines_of(story())
+  var bytes = copy lines.join("").bytes
+  for edit byte in bytes[bytes.size - 512..] { byte = 0 }
+
+  expect replay(bytes) fails Damaged { line_number: 3 }
+}
+
+test "damage across the last two lines isn't one torn line" {
+  lines = lines_of(story())
+  var bytes = copy lines.join("").bytes
+  end = lines[..6].join("").size
+  (bytes[end - 2], bytes[end - 1]) = (0, 0)
+  expect replay(bytes) fails Damaged { line_number: 6 }
+}
