@@ -1,5 +1,6 @@
 import ./events { Reading, Rescue }
 import ./samples
+import ./thickness
 
 fn header() -> Header { samples.header(samples.antireflection()) }
 
@@ -99,4 +100,74 @@ test "damage across the last two lines isn't one torn line" {
   end = lines[..6].join("").size
   (bytes[end - 2], bytes[end - 1]) = (0, 0)
   expect replay(bytes) fails Damaged { line_number: 6 }
+}
+
+test "whatever stretch is overwritten, it's damage if it starts before the last line" (
+  count: u8,
+  from_end: u16,
+  size: u16,
+  fill: u8,
+) {
+  lines = lines_of(story().first_items(2 + Int(count) % 5))
+  var bytes = copy lines.join("").bytes
+  before_last = lines[..lines.size - 1].join("").size
+  start = before_last - 1 - Int(from_end) % before_last
+  line_number = bytes[..start].count(byte => byte == '\n') + 1
+  first = bytes[start]
+  for edit byte in bytes[start..min(start + 1 + Int(size), bytes.size)] { byte = fill }
+
+  if first == fill { bytes[start] ^= 1 }
+  expect replay(bytes) fails damage and damage.line_number == line_number
+}
+
+// A rescue of this many layers could be longer than it and the line after it are.
+test "damage across a long rescue and the last line isn't one torn line" {
+  var run = Run.new(samples.of_indexes(1.52, List.filled(101, 2.0))), told = List<Event>()
+  for step in 0..4 {
+    told.push(match step {
+      0 | 3 => :exposure(run.next_exposure(2))
+      1 => :interrupted(run.bounded_layer())
+      else => :rescue(Rescue { revision: 1, remaining: run.remaining })
+    })
+
+    samples.apply(edit run, told[step])
+  }
+
+  lines = samples.journal_lines(run.design, told)
+  var bytes = copy lines.join("").bytes
+  end = lines[..4].join("").size
+  for edit byte in bytes[end - 20..end + each(0, 10, 30)] { byte = 0 }
+
+  expect replay(bytes) fails Damaged { line_number: 4 }
+}
+
+test "whatever a crash leaves of one line is torn, however long that line could be" (
+  kept: u8,
+  seconds: recipe.Seconds,
+  plan: [thickness.Amount; 6],
+  micros: u32,
+) {
+  count = each(0..6)
+  told = story()[..count]
+  past = replay(lines_of(told).join(""))
+  run = past.run
+  next: List<Event> = match run.phase {
+    :ready => [:exposure(run.next_exposure(seconds)), :finished(run.bounded_layer()), :paused]
+    :exposing(open) => [
+      :reading(Reading { step: open.step, growth: open.most_growth() }),
+      :interrupted(run.bounded_layer()),
+    ]
+    else => [
+      :rescue(Rescue { revision: 1, remaining: plan }),
+      :strip(events.Recommendation { closest: plan }),
+    ]
+  }
+
+  at = Moment.checked_from_micros(1_800_000_000_000_000 + Int(micros)) else panic("it's in 2027")
+  for event in next.filter(event => run.allows(event)) {
+    var torn = copy Entry { at, event }.line(past.checksum).text.bytes
+    for edit byte in torn[Int(kept) % torn.size..] { byte = 0 }
+
+    expect replay(concat([lines_of(told).join(""), torn])).entries.size == count
+  }
 }
