@@ -2,9 +2,10 @@
 // checksum also covers the lines before it, so a line can't be dropped or moved unnoticed.
 import crc
 import json { Json }
-import ./events { Event }
+import ./events { Event, Reading, Rescue }
 import ./recipe { Recipe }
 import ./run { Run }
+import ./thickness { thickest }
 
 pub type RunId = Text where it.size == 32 and it.bytes.all(byte => byte is '0'..='9' | 'a'..='f')
 
@@ -122,13 +123,38 @@ pub fn replay(bytes: [u8]) -> History {
 
   while history.read_line(bytes) {}
 
-  if is_over_a_line(history.checksum, bytes[history.size..]) { fail history.damage_at_next_line() }
+  rest = bytes[history.size..]
+  is_too_long = longest_next_line(history.run) is some(longest) and rest.size > longest
+  if is_too_long or is_over_a_line(history.checksum, rest) { fail history.damage_at_next_line() }
   history
 }
+
+// The most that a crash could have left of the next line, or none if the run has ended.
+fn longest_next_line(run: Run) -> Size? {
+  // A pause is shorter than any of these, and a recommendation to strip is shorter than a rescue.
+  longest: List<Event> = match run.phase {
+    :ready => [:exposure(run.next_exposure(3600)), :finished(run.bounded_layer())]
+    :exposing(open) => [
+      :reading(Reading { step: open.step, growth: open.most_growth() }),
+      :interrupted(run.bounded_layer()),
+    ]
+    :interrupted(_) => [
+      :rescue(Rescue { revision: run.revision + 1, remaining: run.remaining.map(_ => thickest) }),
+    ]
+    :condemned(_) | :complete => []
+  }
+
+  at = Moment.epoch() + 1us  // A time is longest when it has microseconds.
+  longest.map(event => Entry { at, event }.line(0).text.size).max()
+}
+
+// Each entry's line has this once. A name can't, since its quotes are escaped.
+const event_key = `"event":`
 
 // Whether these bytes go on past the end of a line, even one whose newline was damaged.
 fn is_over_a_line(previous_checksum: u32, bytes: [u8]) -> Bool {
   if bytes.find('\n') is some(end) and end + 1 < bytes.size { return true }
+  if bytes.cut_bytes(event_key).1 is some(after) and after.contains(event_key) { return true }
   (stated, some(text)) = bytes.cut(' ') else return false
   var checksum = previous_checksum
   for at in 0..text.size - 2 {
