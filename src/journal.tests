@@ -93,3 +93,14 @@ test "a damaged journal is left as it is" {
   expect Journal.open("run") fails history.Damaged { line_number: 2 }
   expect io.read("run/journal") == damaged
 }
+
+test "a second tear at the same line is kept beside the first" {
+  create_example()
+  for torn in ["first", "second"] {
+    io.save("run/journal", concat([io.read("run/journal"), torn]))
+    _ = Journal.open("run")
+  }
+
+  expect io.read_text("run/torn-line-2") == "first"
+  expect io.read_text("run/torn-line-2-2") == "second"
+}
