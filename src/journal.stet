@@ -74,6 +74,15 @@ pub fn Journal.open(folder: Path) -> Journal {
       and saved == found[..past.size]
   }
 
+  // No byte is lost. Only the journal is ever replaced, and only once its torn end is in a new
+  // file.
+  claim never uses files except [io.lock, io.read, io.save, io.save_new, io.open_appender]
+  claim before io.save(path, kept, _) {
+    path == file_in(folder)
+      and last io.read(_, _) returned found
+      and (kept == found or (last io.save_new(_, torn) returned _ and kept + torn == found))
+  }
+
   // The journal goes on from just what that file says, and adds to the same file.
   claim before history.replay(bytes) {
     last io.read(path, _) returned found and path == file_in(folder) and found == bytes
