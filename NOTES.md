@@ -40,6 +40,7 @@
   its tolerance they exit with 3 and change nothing, even on a complete run, but `status` and
   `history` still work. A recipe that a recorded interruption has ended isn't judged again.
 - A recommendation to strip is final. `status` shows the closest plan that was found.
-- A torn last line of the journal is moved to a file `torn-line-N` beside it. Damage anywhere else
-  stops every command on that run, and the file is left as it is.
+- A torn last line of the journal is moved to a file `torn-line-N` beside it, or `torn-line-N-2` and
+  so on if that's taken. Damage anywhere else stops every command on that run, and the file is left
+  as it is. So does a bad end that's too long to be one line.
 - A paused `run` ends by the signal that it got. A chamber that's told to stop exits with 0.

@@ -110,8 +110,7 @@ pub fn Journal.open(folder: Path) -> Journal {
   if can_be_followed and not tolerance.is_met(run.design, outlook) { fail Refusal.unfit_recipe }
 
   if size < bytes.size {
-    name = "torn-line-{entries.size + 2}"
-    io.save("{folder}/{name}", bytes[size..])
+    name = set_aside(folder, entries.size + 2, bytes[size..])
     Log.line("coat: the journal's last line was torn, and is set aside as {name}")
   }
 
@@ -125,6 +124,19 @@ pub fn Journal.open(folder: Path) -> Journal {
     checksum,
     log: io.open_appender(file_in(folder)),
     lock,
+  }
+}
+
+// Saves a torn line in a new file, and returns its name. The same line may have been torn before.
+fn set_aside(folder: Path, line_number: Int, torn: [u8]) -> Text {
+  claim if succeeds { last io.save_new(_, saved) returned _ and saved == torn }
+
+  var tears = 0
+  loop {
+    tears += 1
+    name = if tears == 1 { "torn-line-{line_number}" } else { "torn-line-{line_number}-{tears}" }
+    io.save_new("{folder}/{name}", torn) catch io.Error { reason: :exists, .. } { continue }
+    return name
   }
 }
 
