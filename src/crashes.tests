@@ -130,3 +130,15 @@ test "two rescues that start at once save one decision" {
     check_rules()
   })
 }
+
+test "status and history say when they've left out a bad last line" {
+  with_run(samples.hasty_json, _ => {
+    kill_controller_after(1.5s)
+    spoiled = (read_file("run/journal") else "").replace(`"step":2`, `"step":3`)
+    scenarios.write_file("run/journal", spoiled)
+    result = run_command(each("status run", "history run"))
+    expect result.exit_code == 0
+    expect result.stderr == "coat: the journal's last line is torn or damaged, and is left out\n"
+    expect read_file("run/journal") == spoiled
+  })
+}
