@@ -142,3 +142,14 @@ test "status and history say when they've left out a bad last line" {
     expect read_file("run/journal") == spoiled
   })
 }
+
+test "whichever byte of a journal is changed, status doesn't pass over it" (from_end: u16) {
+  with_run(samples.hasty_json, _ => {
+    kill_controller_after(1.5s)
+    expect run_command("status run").stderr.is_empty()
+    var bytes = scenarios.read_file_bytes("run/journal") else panic("there's a journal")
+    bytes[bytes.size - 1 - Int(from_end) % bytes.size] ^= 1
+    scenarios.write_file("run/journal", bytes)
+    expect run_command("status run").stderr.contains("damaged")
+  })
+}
