@@ -42,5 +42,6 @@
 - A recommendation to strip is final. `status` shows the closest plan that was found.
 - A torn last line of the journal is moved to a file `torn-line-N` beside it, or `torn-line-N-2` and
   so on if that's taken. Damage anywhere else stops every command on that run, and the file is left
-  as it is. So does a bad end that's too long to be one line.
+  as it is. So does a bad end that's too long to be one line. `status` and `history` move nothing,
+  and warn that they've left a torn line out.
 - A paused `run` ends by the signal that it got. A chamber that's told to stop exits with 0.

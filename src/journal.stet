@@ -62,7 +62,14 @@ pub fn read(folder: Path) -> Snapshot {
     return Snapshot { history: history.replay(io.read(file_in(folder))), has_controller: true }
   }
 
-  Snapshot { history: history.replay(io.read(file_in(folder))), has_controller: false }
+  // Nobody is writing, so a part of a line isn't one that's on its way.
+  bytes = io.read(file_in(folder))
+  past = history.replay(bytes)
+  if past.size < bytes.size {
+    Log.line("coat: the journal's last line is torn or damaged, and is left out")
+  }
+
+  Snapshot { history: past, has_controller: false }
 }
 
 pub fn Journal.open(folder: Path) -> Journal {
