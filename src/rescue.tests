@@ -133,3 +133,27 @@ test "whatever the films, and however many were interrupted, a rescue holds at e
     }
   }
 }
+
+// The brightest coating at 510 nm is inside the ranges. The plan that's best for their ends is
+// refused for it, and only top-ups of about 65.9 to 66.2 nm pass.
+test "a rescue is found where a thickness inside the ranges is the one in the way" {
+  var design = samples.of_indexes(1.52, [2.35, 1.46, 2.35, 1.46, 2.35, 1.46])
+  for at, nm in [Nm(60), 140, 147, 35, 57, 69] { design.layers[at].nm = nm }
+
+  design.tolerance = [
+    Band { from_nm: 450, to_nm: 450, min_percent: 5.683, max_percent: 15.235 },
+    Band { from_nm: 510, to_nm: 510, min_percent: 43.262, max_percent: 50.129 },
+  ]
+
+  var run = Run.new(design)
+  for (finished, seconds) in [(3, 5), (4, 10)] {
+    samples.finish_layers(edit run, finished)
+    samples.interrupt(edit run, seconds)
+    samples.apply(edit run, decide(run))
+  }
+
+  samples.finish_layers(edit run, 5)
+  samples.interrupt(edit run, 5)
+  expect is_acceptable(run, [66.1])
+  expect rescue_of(run) is not none
+}
