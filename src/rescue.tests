@@ -157,3 +157,52 @@ test "a rescue is found where a thickness inside the ranges is the one in the wa
   expect is_acceptable(run, [66.1])
   expect rescue_of(run) is not none
 }
+
+// A run with all but two layers interrupted, whose bands leave just room for a known plan that's
+// a few nanometers from the old one.
+fn barely_rescuable(seed: u64, layers: Size) -> Run {
+  var rng = random.new(seed)
+  var design = samples.of_indexes(1.52, List.filled_by(layers, _ => 1.35 + rng.float()))
+  losses = List.filled_by(layers - 2, _ => 4 + rng.below(10))
+  draft = interrupted_often(design, losses)
+  known = centered_plan(draft).map(nm => nearest_amount(F64(nm) + 8.0 * rng.float() - 4.0))
+  design.tolerance = [450, 550].map(color => {
+    percents = tolerance.tested_percents(design, draft.outlook_with(known), color)
+      .sorted_by(percent => percent)
+    (least, most) = (percents[0], percents[percents.size - 1])
+    room = (most - least) / 100.0
+    Band {
+      from_nm: color,
+      to_nm: color,
+      min_percent: max(least - room, 0.0),
+      max_percent: min(most + room, 100.0),
+    }
+  })
+
+  run = interrupted_often(design, losses)
+  expect is_acceptable(run, known)
+  run
+}
+
+// Each layer in turn loses a reading of this many seconds, and the last awaits its rescue.
+fn interrupted_often(design: recipe.Recipe, losses: [Int]) -> Run {
+  var run = Run.new(design)
+  for at, seconds in losses {
+    if at > 0 {
+      samples.apply(edit run, :rescue(Rescue { revision: at, remaining: run.remaining }))
+    }
+
+    samples.finish_layers(edit run, at)
+    samples.interrupt(edit run, seconds)
+  }
+
+  run
+}
+
+test "where a rescue is known to be near, one is found" {
+  layers = each(4, 6, 10)
+  missed = List
+    .filled_by(40, seed => seed)
+    .filter(seed => rescue_of(barely_rescuable(u64(seed), layers)) is none)
+  expect missed == []
+}
