@@ -3,6 +3,7 @@
 import random
 import ./events { Event, Plan, Recommendation, Rescue }
 import ./least_squares { Errors }
+import ./optics { Stack }
 import ./recipe { Band }
 import ./run { Run }
 import ./thickness { Amount, Nm, thickest }
@@ -24,7 +25,7 @@ pub fn decide(run: Run) -> Event {
   claim result is :rescue(_) | :strip(_)
   claim if result is :rescue(rescue) { is_acceptable(run, rescue.remaining) }
 
-  var search = Search { run, closest: Attempt.of(run, centered_plan(run), margins[0]) }
+  var search = Search { run, closest: Attempt.of(run, centered_plan(run), margins[0], []) }
   var rng = random.new(1)
   for restart in 0..=restarts {
     stray = stray_nm_per_restart * F64(restart)
@@ -58,13 +59,18 @@ type Search { run: read Run, closest: Attempt }
 
 // Improves a plan until it's acceptable, and no further, so that it stays near where it began.
 fn Search.refine(edit self, start: Plan) -> Plan? {
-  var plan = start
+  var plan = start, obstacles = List<Obstacle>()
   for margin in margins {
-    var attempt = Attempt.of(@run, plan, margin)
+    var attempt = Attempt.of(@run, plan, margin, obstacles)
     for _ in 0..steps_per_margin {
-      if attempt.worst_miss <= 0.0 and is_acceptable(@run, attempt.plan) { return attempt.plan }
+      if attempt.worst_miss <= 0.0 {
+        if is_acceptable(@run, attempt.plan) { return attempt.plan }
+        obstacles.append(obstacles_to(@run, attempt.plan))
+        attempt = Attempt.of(@run, attempt.plan, margin, obstacles)
+      }
+
       if attempt.worst_miss < @closest.worst_miss { @closest = attempt }
-      attempt = attempt.improved(@run, margin) else break
+      attempt = attempt.improved(@run, margin, obstacles) else break
     }
 
     plan = attempt.plan
@@ -73,23 +79,44 @@ fn Search.refine(edit self, start: Plan) -> Plan? {
   none
 }
 
+// A coating that got a plan refused, though its anchors passed. The search steers by it from then
+// on. Each layer is `excess` nanometers above the low end of its range, wherever a plan puts that.
+type Obstacle { band: Band, wavelength: Int, excess: List<F64> }
+
+fn obstacles_to(run: Run, plan: Plan) -> List<Obstacle> {
+  ranges = run.outlook_with(plan)
+  var obstacles = List<Obstacle>()
+  for band in run.design.tolerance {
+    for wavelength in band.wavelengths() {
+      extremes = tolerance.swept_extremes(run.design, ranges, wavelength)
+      for stack in [extremes.dimmest, extremes.brightest] {
+        if band.allows(tolerance.percent_reflected(stack, wavelength)) { continue }
+        excess = List.filled_by(ranges.size, at => stack.films[at].nanometers - F64(ranges[at].low))
+        obstacles.push(Obstacle { band, wavelength, excess })
+      }
+    }
+  }
+
+  obstacles
+}
+
 // A plan, and how far its extreme coatings are from the limits. A miss is in widths of its band.
 type Attempt { plan: Plan, errors: Errors, worst_miss: F64 = 0.0, damping: F64 = 0.01 }
 
-fn Attempt.of(run: Run, take plan: Plan, margin: F64) -> Attempt {
+fn Attempt.of(run: Run, take plan: Plan, margin: F64, obstacles: [Obstacle]) -> Attempt {
   ranges = run.outlook_with(plan)
   var attempt = Attempt { errors: Errors.new(plan.size), plan }
   for band in run.design.tolerance {
     for wavelength in band.wavelengths() {
       for stack in tolerance.rough_anchors(run.design, ranges, wavelength) {
-        percent = tolerance.percent_reflected(stack, wavelength)
-        attempt.worst_miss = max(attempt.worst_miss, miss(band, percent, 0.0).abs())
-        error = miss(band, percent, margin)
-        if error == 0.0 { continue }
-        slopes = stack.slopes(F64(wavelength))
-        attempt.errors.add(error, slopes[run.finished.size..].map(s => 100.0 * s / band.width()))
+        attempt.weigh(stack, band, wavelength, margin)
       }
     }
+  }
+
+  for obstacle in obstacles {
+    nanometers = List.filled_by(ranges.size, at => F64(ranges[at].low) + obstacle.excess[at])
+    attempt.weigh(run.design.stack(nanometers), obstacle.band, obstacle.wavelength, margin)
   }
 
   for at, nm in attempt.plan {
@@ -97,6 +124,16 @@ fn Attempt.of(run: Run, take plan: Plan, margin: F64) -> Attempt {
   }
 
   attempt
+}
+
+// Counts what one coating reflects of one color. The plan is for its outermost films.
+fn Attempt.weigh(edit self, stack: Stack, band: Band, wavelength: Int, margin: F64) {
+  percent = tolerance.percent_reflected(stack, wavelength)
+  @worst_miss = max(@worst_miss, miss(band, percent, 0.0).abs())
+  error = miss(band, percent, margin)
+  if error == 0.0 { return }
+  slopes = stack.slopes(F64(wavelength))
+  @errors.add(error, slopes.last_items(@plan.size).map(slope => 100.0 * slope / band.width()))
 }
 
 // It's positive above the band and negative below. Nothing can cross 0% or 100%, so a limit there
@@ -110,12 +147,12 @@ fn miss(band: Band, percent: F64, margin: F64) -> F64 {
 }
 
 // Tries shorter and shorter steps, and returns none if none of them does noticeable good.
-fn Attempt.improved(self, run: Run, margin: F64) -> Attempt? {
+fn Attempt.improved(self, run: Run, margin: F64, obstacles: [Obstacle]) -> Attempt? {
   var damping = @damping
   while damping < 1e4 {
     if @errors.step(damping) is some(change) and change.all(nm => nm.abs() <= longest_step_nm) {
       plan = List.filled_by(@plan.size, at => nearest_amount(F64(@plan[at]) + change[at]))
-      next = Attempt.of(run, plan, margin)
+      next = Attempt.of(run, plan, margin, obstacles)
       if next.errors.sum_of_squares < 0.9999 * @errors.sum_of_squares {
         return Attempt { ..next, damping: max(damping / 5.0, 1e-9) }
       }

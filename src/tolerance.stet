@@ -123,6 +123,30 @@ fn anchors(design: Recipe, ranges: [Range], wavelength: Int) -> List<Stack> {
   around(extremes, design, ranges)
 }
 
+// Of the coatings in the sweeps, those that reflect the least and the most of one color. They tell
+// the search why a plan was refused.
+pub fn swept_extremes(design: Recipe, ranges: [Range], wavelength: Int) -> Extremes {
+  require ranges.size == design.layers.size
+
+  starts = anchors(design, ranges, wavelength)
+  var extremes = Extremes { dimmest: starts[0], brightest: starts[0] }
+  var least = percent_reflected(starts[0], wavelength), most = least
+  for anchor in starts {
+    for at, range in ranges {
+      if range.is_exact() { continue }
+      var stack = copy anchor
+      for nm in range.samples() {
+        stack.films[at].nanometers = F64(nm)
+        percent = percent_reflected(stack, wavelength)
+        if percent < least { (least, extremes.dimmest) = (percent, stack) }
+        if percent > most { (most, extremes.brightest) = (percent, stack) }
+      }
+    }
+  }
+
+  extremes
+}
+
 // What the search steers by. Its corners may not be the extreme ones.
 pub fn rough_anchors(design: Recipe, ranges: [Range], wavelength: Int) -> List<Stack> {
   around(corners.rough_extremes(design, ranges, F64(wavelength)), design, ranges)
