@@ -154,3 +154,12 @@ test "a reading that doesn't fit its exposure isn't recorded, and nothing more i
     expect saved_history().entries.size == 1 and saved_history().run.phase is :exposing(_)
   })
 }
+
+test "a run can be kept in its chamber's folder" {
+  with_run(samples.hasty_json, _ => {
+    wait(1s)
+    expect run_command("new bench recipe.json").exit_code == 0
+    expect run_command("status bench").stdout.starts_with("Ready for layer 1 of 2")
+    expect run_command("run bench --chamber bench").exit_code == 0
+  })
+}
