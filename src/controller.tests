@@ -163,3 +163,17 @@ test "a run can be kept in its chamber's folder" {
     expect run_command("run bench --chamber bench").exit_code == 0
   })
 }
+
+test "wherever a run and a chamber are kept, and whichever starts first, they work together" {
+  with_run(samples.hasty_json, _ => {
+    (run, chamber) = (each("shop", "shop/run", "."), each("shop", "shop/bench", "."))
+    expect run_command("new {run} recipe.json").exit_code == 0
+    command = "run {run} --chamber {chamber}"
+    (first, second) = each((command, "chamber {chamber}"), ("chamber {chamber}", command))
+    _ = start_command(first)
+    wait(1s)
+    _ = start_command(second)
+    wait(1m)
+    expect run_command("status {run}").stdout.starts_with("Complete, by the original recipe.")
+  })
+}
