@@ -27,7 +27,9 @@ fn save_lenses(folder: Path, batch: Lenses) { io.save("{folder}/lenses.json", js
 // died is over before the next is greeted.
 pub fn serve(folder: Path, speed: Speed) {
   io.make_folders(folder)
-  _lock = io.lock("{folder}/", 0s) catch io.Error { reason: :busy, .. } {
+
+  // A lock on the folder itself would mean a controller, if a run is kept there too.
+  _lock = io.lock("{folder}/chamber.lock", 0s) catch io.Error { reason: :busy, .. } {
     fail error.other("that chamber is already running")
   }
 
