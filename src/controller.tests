@@ -177,3 +177,27 @@ test "wherever a run and a chamber are kept, and whichever starts first, they wo
     expect run_command("status {run}").stdout.starts_with("Complete, by the original recipe.")
   })
 }
+
+fn copy_run(from: Str, to: Str) {
+  write_file("{to}/journal", read_file("{from}/journal") else panic("there's a run"))
+}
+
+fn run_until(run: Str, chamber: Str, time: Duration, signal: SignalKind) {
+  controller = start_command("run {run} --chamber {chamber}")
+  wait(time)
+  controller.signal(signal)
+  wait(2s)
+}
+
+test "a journal deposits nothing on lenses that a copy of it has brought just as far" {
+  with_run(samples.hasty_json, _ => {
+    _ = start_command("chamber spare")
+    wait(1s)
+    copy_run("run", "twin")
+    run_until("run", "spare", 1.5s, :term)
+    run_until("twin", "bench", 1.5s, :term)
+    before = true_lenses()
+    expect before.last_step == saved_history().run.last_step
+    expect run_command(shop.coat).exit_code == 3 and true_lenses() == before
+  })
+}
