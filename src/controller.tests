@@ -201,3 +201,24 @@ test "a journal deposits nothing on lenses that a copy of it has brought just as
     expect run_command(shop.coat).exit_code == 3 and true_lenses() == before
   })
 }
+
+// One exposure is carried out, and is read unless the controller is killed.
+data Turn { is_twin: Bool, is_spare: Bool, is_killed: Bool, is_copied_after: Bool }
+
+test "however runs are copied and chambers mixed up, a journal coats only lenses that it bounds" (
+  turns: [Turn; 5],
+) {
+  with_run(samples.antireflection_json, _ => {
+    _ = start_command("chamber spare")
+    wait(1s)
+    copy_run("run", "twin")
+    for turn in turns {
+      (run, other) = if turn.is_twin { ("twin", "run") } else { ("run", "twin") }
+      chamber = if turn.is_spare { "spare" } else { "bench" }
+      before = true_lenses(chamber)
+      run_until(run, chamber, 0.5s, if turn.is_killed { :kill } else { :term })
+      if true_lenses(chamber) != before { check_rules(run, chamber) }
+      if turn.is_copied_after { copy_run(run, other) }
+    }
+  })
+}

@@ -5,6 +5,7 @@ import ./history { History }
 import ./lenses { Lenses }
 import ./main
 import ./textbook
+import ./recipe
 
 pub const coat = "run run --chamber bench"
 
@@ -17,24 +18,24 @@ pub fn with_run(recipe_json: [u8], scene: fn(HostProcess)) {
   })
 }
 
-pub fn saved_history() -> History {
-  history.replay(read_file("run/journal") else "") catch _ { panic("the journal is damaged") }
+pub fn saved_history(folder: Str = "run") -> History {
+  history.replay(read_file("{folder}/journal") else "") catch _ { panic("the journal is damaged") }
 }
 
-pub fn true_lenses() -> Lenses {
-  json.try_decode<Lenses>(read_file("bench/lenses.json") else "") else panic("there are lenses")
+pub fn true_lenses(chamber: Str = "bench") -> Lenses {
+  json.try_decode<Lenses>(read_file("{chamber}/lenses.json") else "") else panic("there are lenses")
 }
 
 // What has to be true of the journal and the lenses at any moment.
-pub fn check_rules() {
-  run = saved_history().run
-  batch = true_lenses()
+pub fn check_rules(folder: Str = "run", chamber: Str = "bench") {
+  run = saved_history(folder).run
+  batch = true_lenses(chamber)
   expect batch.revision <= run.revision and batch.last_step <= run.last_step
 
   // A layer that was deposited again would be a second coat with its number.
   for at in 1..batch.coats.size { expect batch.coats[at - 1].layer < batch.coats[at].layer }
 
-  for at, nm in true_thicknesses() {
+  for at, nm in true_thicknesses(run.design, batch) {
     if at < run.finished.size {
       expect F64(run.finished[at].low) <= nm <= F64(run.finished[at].high)
     } else if at == run.finished.size {
@@ -48,12 +49,13 @@ pub fn check_rules() {
 pub fn check_lenses_are_good() {
   check_rules()
   run = saved_history().run
-  expect run.phase is :complete and textbook.is_in_tolerance(run.design, true_thicknesses())
+  expect run.phase is :complete
+    and textbook.is_in_tolerance(run.design, true_thicknesses(run.design, true_lenses()))
 }
 
-fn true_thicknesses() -> List<F64> {
-  var nanometers = saved_history().header.recipe.layers.map(_ => 0.0)
-  for layer in true_lenses().coats { nanometers[layer.layer - 1] += F64(layer.nm) }
+fn true_thicknesses(design: recipe.Recipe, batch: Lenses) -> List<F64> {
+  var nanometers = design.layers.map(_ => 0.0)
+  for layer in batch.coats { nanometers[layer.layer - 1] += F64(layer.nm) }
 
   nanometers
 }
