@@ -27,7 +27,8 @@
 - The chamber's rate drifts by up to 10% either way, its readings are exact, and it closes its
   shutter at a layer's end. The bounds rely on the rate and the readings, and on no clock.
 - A chamber's folder holds one batch of lenses, which belongs to the first run that deposits there.
-  It serves one controller at a time, and closes its shutter early if that one hangs up.
+  A copy of that run's folder is refused there once the other copy has deposited without it.
+  The chamber serves one controller at a time, and closes its shutter early if that one hangs up.
 - A controller waits 5 s for a chamber to start, and 30 s for an answer that's due.
 - `new` refuses a recipe that misses its own tolerance, and a folder that already has a run.
 - An index is from 1 to 10, a layer at most 1 mm, a color a whole number of nanometers up to 1 mm,

@@ -61,7 +61,12 @@ fn Chamber.obey(edit self, edit channel: Channel) {
       and saved == batch
   }
 
-  channel.send(Greeting { run: @lenses.run, last_step: @lenses.last_step })
+  channel.send(Greeting {
+    run: @lenses.run,
+    last_step: @lenses.last_step,
+    last_stamp: @lenses.last_stamp,
+  })
+
   while channel.receive<Order>() is some(order) {
     if not @lenses.accepts(order) { fail error.other("its order was stale, or another run's") }
     drift: Drift = Random.below(2 * max_drift_per_mille + 1) - max_drift_per_mille

@@ -19,7 +19,7 @@ fn order(step: Int, run_id: Str = our_run) -> Order {
     limit: 99,
   }
 
-  Order { run: run_id, exposure }
+  Order { run: run_id, exposure, stamp: :stamped(77) }
 }
 
 fn with_chamber(scene: fn(HostProcess)) {
@@ -52,7 +52,7 @@ test "a reading says what grew, and the lenses outlast the chamber" {
   with_chamber(process => {
     var grown = 0.0
     as_controller((edit channel, greeting) => {
-      expect greeting == Greeting {}
+      expect greeting == Greeting { last_stamp: :unstamped }
       channel.send(order(1))
       grown = F64(channel.receive<Reading>()?.growth else 0)
     })
@@ -63,7 +63,7 @@ test "a reading says what grew, and the lenses outlast the chamber" {
     _ = start_command("chamber bench")
     wait(1s)
     as_controller((edit _, greeting) => {
-      expect greeting == Greeting { run: our_run, last_step: 1 }
+      expect greeting == Greeting { run: our_run, last_step: 1, last_stamp: :stamped(77) }
     })
   })
 }

@@ -16,22 +16,23 @@ import ./run { Run }
 // Deposits until the lenses are complete, or should be stripped. If a signal pauses the run first,
 // it returns that signal.
 pub fn coat(edit log: Journal, chamber: Path) -> SignalKind? {
-  claim before Link.expose(_, _, _) { last mismatch returned none }
+  claim before Link.expose(_, _, _, _) { last mismatch returned none }
 
   // It's this journal and this chamber that are compared, and before anything is recorded.
   claim Link.connect.calls.size <= 1
-  claim before mismatch(greeting, id, run) {
+  claim before mismatch(greeting, id, run, stamps) {
     (any Link.connect returned link { greeting == link.greeting })
       and id == old log.id
       and identical(run, old log.run)
+      and stamps == old log.stamps
   }
 
   claim before Journal.record(_, _) { last mismatch returned none }
-  claim before Link.expose(_, id, _) { id == old log.id }
+  claim before Link.expose(_, id, _, _) { id == old log.id }
 
   if log.run.phase is :complete | :condemned(_) { return none }
   var connection = Link.connect(chamber)
-  if mismatch(connection.greeting, log.id, log.run) is some(reason) { fail reason }
+  if mismatch(connection.greeting, log.id, log.run, log.stamps) is some(reason) { fail reason }
 
   recover(edit log)
 
@@ -50,19 +51,25 @@ pub table Mismatch | message: Str {
   other_run        | "the lenses in that chamber belong to another run"
   journal_behind   | "the chamber has done more than the journal records, so this may be an old copy"
   lenses_behind    | "the chamber has done less than the journal records, so these are other lenses"
+  other_copy       | "the lenses in that chamber were last coated by another copy of this run"
 }
 
 // Says why the journal doesn't describe the lenses in the chamber, if it doesn't.
-pub fn mismatch(greeting: Greeting, id: RunId, run: Run) -> Mismatch? {
+pub fn mismatch(greeting: Greeting, id: RunId, run: Run, stamps: [u32]) -> Mismatch? {
   // Every exposure that the chamber carried out is in the journal, and so is every one that was
-  // read.
+  // read. The last that it carried out was this journal's own.
   claim (result is none)
     == ((greeting.run is none or greeting.run == id)
-      and run.last_step_read <= greeting.last_step <= run.last_step)
+      and run.last_step_read <= greeting.last_step <= run.last_step
+      and if greeting.last_stamp is :stamped(stamp) { stamps.get(greeting.last_step - 1) == stamp })
 
   if greeting.run is some(owner) and owner != id { return :other_run }
   if greeting.last_step > run.last_step { return :journal_behind }
   if greeting.last_step < run.last_step_read { return :lenses_behind }
+  if greeting.last_stamp is :stamped(stamp) and stamps.get(greeting.last_step - 1) != stamp {
+    return :other_copy
+  }
+
   none
 }
 
@@ -75,10 +82,10 @@ pub fn recover(edit log: Journal) {
 
 fn deposit_layer(edit log: Journal, edit connection: Link, signals: SignalQueue) -> SignalKind? {
   // A recorded exposure is never sent twice.
-  claim before Link.expose(_, _, _) { Link.expose.calls.size < Journal.record.calls.size }
-  claim before Link.expose(_, _, _) { Link.expose never failed }
-  claim before Link.expose(_, _, _) {
-    after Link.expose(_, _, _) returned _ { Journal.record called }
+  claim before Link.expose(_, _, _, _) { Link.expose.calls.size < Journal.record.calls.size }
+  claim before Link.expose(_, _, _, _) { Link.expose never failed }
+  claim before Link.expose(_, _, _, _) {
+    after Link.expose(_, _, _, _) returned _ { Journal.record called }
   }
 
   // A reading is recorded just as the chamber gave it.
@@ -95,7 +102,7 @@ fn deposit_layer(edit log: Journal, edit connection: Link, signals: SignalQueue)
 
     exposure = log.run.next_exposure(seconds)
     log.record(:exposure(exposure))
-    reading = connection.expose(log.id, exposure)
+    reading = connection.expose(log.id, exposure, :stamped(log.stamps[exposure.step - 1]))
     if not log.run.allows(:reading(reading)) {
       fail error.other("the chamber's reading doesn't fit the exposure that it was given")
     }

@@ -136,7 +136,7 @@ fn answer_once(reading: events.Reading) {
   listener = net.listen_at("faulty/socket")
   :ok(connection) = listener.next_client() else panic("the controller connects")
   var channel = protocol.Channel.new(take connection)
-  channel.send(Greeting {})
+  channel.send(Greeting { last_stamp: :unstamped })
   expect channel.receive<protocol.Order>()?.exposure.step == 1
   channel.send(reading)
   expect channel.receive<protocol.Order>() is none
@@ -198,7 +198,8 @@ test "a journal deposits nothing on lenses that a copy of it has brought just as
     run_until("twin", "bench", 1.5s, :term)
     before = true_lenses()
     expect before.last_step == saved_history().run.last_step
-    expect run_command(shop.coat).exit_code == 3 and true_lenses() == before
+    expect run_command(shop.coat) == refusal(Mismatch.other_copy.message)
+    expect true_lenses() == before
   })
 }
 
@@ -220,5 +221,20 @@ test "however runs are copied and chambers mixed up, a journal coats only lenses
       if true_lenses(chamber) != before { check_rules(run, chamber) }
       if turn.is_copied_after { copy_run(run, other) }
     }
+  })
+}
+
+test "lenses that were saved without a stamp are still known by their run and their count" {
+  with_run(samples.hasty_json, chamber => {
+    run_until("run", "bench", 1.5s, :term)
+    chamber.signal(:term)
+    wait(1s)
+    saved = read_file("bench/lenses.json") else panic("there are lenses")
+    (start, some(rest)) = saved.cut_text(`"last_stamp"`) else panic("they have a stamp")
+    write_file("bench/lenses.json", start + (rest.cut(',').1 else ""))
+    expect true_lenses().last_stamp is :unstamped
+    _ = start_command("chamber bench")
+    expect run_command(shop.coat).exit_code == 0
+    check_lenses_are_good()
   })
 }

@@ -18,9 +18,10 @@ Entry is Json { is_saved = true }
 pub data History {
   header: Header,
   entries: List<Entry>,
-  run: Run,       // what the entries add up to
-  checksum: u32,  // of the last whole line
-  size: Size,     // where that line ends. Anything further is a torn write.
+  run: Run,           // what the entries add up to
+  stamps: List<u32>,  // the checksum of each exposure's line
+  checksum: u32,      // of the last whole line
+  size: Size,         // where that line ends. Anything further is a torn write.
 }
 
 pub data Damaged { line_number: Int }
@@ -117,6 +118,7 @@ pub fn replay(bytes: [u8]) -> History {
     run: Run.new(header.recipe),
     header,
     entries: [],
+    stamps: [],
     checksum: first.checksum,
     size: first.size,
   }
@@ -192,6 +194,7 @@ fn History.read_line(edit self, bytes: [u8]) -> Bool {
   line = unseal(@checksum, bytes[@size..]) else return false
   entry = json.decode_saved<Entry>(line.record) catch _ { fail @damage_at_next_line() }
   @run.apply(entry.event) catch _ { fail @damage_at_next_line() }
+  if entry.event is :exposure(_) { @stamps.push(line.checksum) }
   @entries.push(entry)
   (@checksum, @size) = (line.checksum, @size + line.size)
   true

@@ -10,6 +10,7 @@ import ./tolerance
 pub unique type Journal {
   pub readonly id: RunId,
   pub readonly run: Run,
+  pub readonly stamps: List<u32>,  // the checksum of each exposure's line
   judged: ProofOnly<List<Range>>,  // the thicknesses that the recipe in force was judged on
   checksum: u32,
   log: io.Appender,
@@ -103,13 +104,14 @@ pub fn Journal.open(folder: Path) -> Journal {
     last history.replay(_) returned past
       and identical(result.run, past.run)
       and result.id == past.header.run
+      and result.stamps == past.stamps
       and result.checksum == past.checksum
   }
 
   // The system releases the lock however this process ends, so a crash doesn't leave it stale.
   lock = io.lock("{folder}/", lock_wait) catch io.Error { reason: :busy, .. } { fail Refusal.busy }
   bytes = io.read(file_in(folder))
-  History { header, entries, run, checksum, size } = history.replay(bytes)
+  History { header, entries, run, stamps, checksum, size } = history.replay(bytes)
 
   // A checksum doesn't say who wrote a line, or how that program judged it.
   outlook = run.outlook()
@@ -128,6 +130,7 @@ pub fn Journal.open(folder: Path) -> Journal {
     id: header.run,
     judged: proof_only(outlook),
     run,
+    stamps,
     checksum,
     log: io.open_appender(file_in(folder)),
     lock,
@@ -199,6 +202,7 @@ pub fn Journal.record(edit self, event: Event) {
   line = Entry { at: Clock.now(), event }.line(@checksum)
   @log.add(line.text)
   @log.sync()
+  if event is :exposure(_) { @stamps.push(line.checksum) }
   if event is :rescue(_) { @judged = proof_only(next.outlook()) }
   (@run, @checksum) = (next, line.checksum)
 }

@@ -2,13 +2,14 @@
 import json { Json }
 import ./exposure { Exposure, max_drift_per_mille }
 import ./history { RunId }
-import ./protocol { Order }
+import ./protocol { Order, Stamp }
 import ./recipe { Name }
 import ./thickness { Amount, Nm }
 
 pub data Lenses {
   run: RunId? = none,
   last_step: Int = 0,
+  last_stamp: Stamp = :unstamped,
   revision: Int = 0,  // of the recipe that the last exposure followed
   coats: List<Coat> = [],
 }
@@ -32,8 +33,10 @@ pub fn Lenses.deposit(edit self, order: Order, nm: Amount) {
     @accepts(next) == (next.run == order.run and next.exposure.step > order.exposure.step)
   }
 
+  claim @last_stamp == order.stamp
+
   open = order.exposure
-  (@run, @last_step, @revision) = (order.run, open.step, open.revision)
+  (@run, @last_step, @last_stamp, @revision) = (order.run, open.step, order.stamp, open.revision)
   if @coats.last()?.layer != open.layer {
     @coats.push(Coat { layer: open.layer, material: open.material, nm: 0 })
   }

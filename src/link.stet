@@ -5,7 +5,7 @@ import tasks
 import ./events { Reading }
 import ./exposure { Exposure }
 import ./history { RunId }
-import ./protocol { Channel, Greeting, Order }
+import ./protocol { Channel, Greeting, Order, Stamp }
 
 // How long the chamber may take to answer, beyond the time that its shutter is open.
 const patience = 30s
@@ -43,17 +43,17 @@ fn dial(chamber: Path) -> net.Conn {
 }
 
 // Has the chamber deposit, and waits for its reading. After a failure it may have deposited or not.
-pub fn Link.expose(edit self, run: RunId, exposure: Exposure) -> Reading {
+pub fn Link.expose(edit self, run: RunId, exposure: Exposure, stamp: Stamp) -> Reading {
   // It sends just this exposure, at most once, and returns the chamber's answer.
   claim never uses network except [Channel.send, Channel.receive]
   claim Channel.send.calls.size <= 1
-  claim before Channel.send<Order>(_, order) { order.run == run and order.exposure == exposure }
+  claim before Channel.send<Order>(_, order) { order == Order { run, exposure, stamp } }
   claim if succeeds {
     last Channel.receive<Reading> returned some(given) and result == given
   }
 
   reading = tasks.limit_waits(Duration.from_seconds(exposure.seconds) + patience, () => {
-    @channel.send(Order { run, exposure })
+    @channel.send(Order { run, exposure, stamp })
     @channel.receive<Reading>()
   }) catch e {
     fail error.other("the chamber was lost during an exposure: {e}")

@@ -16,11 +16,11 @@ import ./run { Run }
 import ./tolerance
 
 // The chamber is only ever asked for an exposure that the journal has just accepted and synced.
-claim before Link.expose(_, _, exposure) {
+claim before Link.expose(_, _, exposure, _) {
   last Journal.record(_, event) returned _ and event == :exposure(exposure)
 }
 
-claim before Link.expose(_, _, _) { Journal.record never failed }
+claim before Link.expose(_, _, _, _) { Journal.record never failed }
 
 // There's no other way to reach the chamber, or to write to a run's folder.
 claim never uses network except [Link.connect, Link.expose, chamber.serve]

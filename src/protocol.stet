@@ -9,9 +9,14 @@ import ./exposure { Exposure }
 import ./history { RunId }
 
 // Which run has coated the lenses, if any, and the last of its exposures that was carried out.
-pub data Greeting { run: RunId? = none, last_step: Int = 0 }
+pub data Greeting { run: RunId? = none, last_step: Int = 0, last_stamp: Stamp }
 
-pub data Order { run: RunId, exposure: Exposure }
+pub data Order { run: RunId, exposure: Exposure, stamp: Stamp }
+
+// The checksum of an exposure's line in the journal. It covers the lines before, so it tells apart
+// copies of a run that have gone separate ways. It isn't an optional, which a message could leave
+// out, so a chamber that's too old to keep stamps is refused before anything is recorded.
+pub type Stamp = unstamped | stamped(u32)
 
 pub Greeting is Json
 pub Order is Json
