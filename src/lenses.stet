@@ -35,6 +35,14 @@ pub fn Lenses.deposit(edit self, order: Order, nm: Amount) {
 
   claim @last_stamp == order.stamp
 
+  // Just this much is added, to the top coat or as a new one, and no other coat changes.
+  claim if old @coats.last() is some(top) and top.layer == order.exposure.layer {
+    @coats == old @coats[..@coats.size - 1] + [Coat { ..top, nm: top.nm + nm }]
+  } else {
+    @coats
+      == old @coats + [Coat { layer: order.exposure.layer, material: order.exposure.material, nm }]
+  }
+
   open = order.exposure
   (@run, @last_step, @last_stamp, @revision) = (order.run, open.step, order.stamp, open.revision)
   if @coats.last()?.layer != open.layer {
