@@ -10,8 +10,20 @@
   be too many. So for each color, each layer's range is swept in steps of 0.25 nm, with the others
   at their middles, and at the ends that make the lens reflect most and least. For up to 12 such
   layers, those ends are found by trying every combination. For more, they're searched for 8
-  layers at a time, which can miss. We accept that rather than strip lenses that are very likely
-  good. Should a run with 13 or more interrupted layers be stripped instead?
+  layers at a time, which can miss. Both leave room for a bad lens, and we accept that rather than
+  strip lenses that are very likely good:
+  - **Should a rescue have to hold everywhere within the ranges?** In 1 of 1,850 random runs that
+    were rescued from three crashes, a thickness that wasn't tested reflected 33.61%, where the limit
+    was 33.36%. Ruling that out takes a slower test, and would strip more lenses.
+  - **Should a run with 13 or more interrupted layers be stripped instead?** In 1 of 13 that were
+    rescued from 16 crashes, 2 of the 65,536 combinations of ends missed the tolerance, the worse by
+    0.9 points.
+- **How far may a rescue stray?** The search starts near the old recipe. About 8% of the random runs
+  that it stripped had a rescue that changed some layers by up to 150 nm. We take it that this would
+  be a new design. Looking that far would make giving up slower.
+- **Should a run be planned again if its recipe misses the tolerance when it's read back?** That
+  takes a journal from a build with a weaker test. Today such a run can't go on, and isn't stripped
+  either. Any stricter test would stop more of them, unless this is changed too.
 
 ## Rules that must always hold
 1. A finished layer is never deposited again.
@@ -29,12 +41,14 @@
 - A chamber's folder holds one batch of lenses, which belongs to the first run that deposits there.
   A copy of that run's folder is refused there once the other copy has deposited without it.
   The chamber serves one controller at a time, and closes its shutter early if that one hangs up.
+- Until a run has saved its first reading, any chamber with bare lenses is accepted for it.
 - A controller waits 5 s for a chamber to start, and 30 s for an answer that's due.
 - `new` refuses a recipe that misses its own tolerance, and a folder that already has a run.
 - An index is from 1 to 10, a layer at most 1 mm, a color a whole number of nanometers up to 1 mm,
   and the time between readings whole seconds up to an hour. An unknown field in a recipe is refused.
 - A layer is read often enough that one lost reading moves no color by more than a quarter of its
-  band's width, as far as the recipe's `readings` allow.
+  band's width, as far as the recipe's `readings` allow. That's measured from the middle of the
+  doubt, in steps of 0.25 nm.
 - A rescue changes only thicknesses, and may leave a layer out. It's saved as a new revision even if
   the later layers stay as they were. The search stops at the first plan that passes.
 - `run` and `rescue` judge the recipe that's in force again when they read a journal. If it misses
@@ -45,4 +59,5 @@
   so on if that's taken. Damage anywhere else stops every command on that run, and the file is left
   as it is. So does a bad end that's too long to be one line. `status` and `history` move nothing,
   and warn that they've left a torn line out.
+- `status` says "Running" whenever a controller has the run, even one that's waiting for a chamber.
 - A paused `run` ends by the signal that it got. A chamber that's told to stop exits with 0.

@@ -41,7 +41,8 @@ decimal places.
 ## How it works
 The chamber deposits only in short *exposures*, and the controller syncs each one to the journal
 before it asks for it. So at most one reading is ever missing, and the layer is between its last
-reading and the most that one exposure can add. Sensitive layers get shorter exposures.
+reading and the most that one exposure can add. Sensitive layers get shorter exposures. The chamber keeps
+a *stamp* of its last exposure, which is that line's checksum, to tell whose lenses it holds.
 
 A search then adjusts the rest of that layer and the later ones, until the coating is in tolerance
 across that range, and across any that earlier crashes left. With 101 layers and 202 colors, a
@@ -54,7 +55,7 @@ rescue takes under a second, and giving up takes about five.
   recipe that's in force. A revised recipe comes into force only once it's been written and synced.
 - Once a reading is lost, no exposure is accepted before a rescue, and none ever after a
   recommendation to strip. `run` records and sends nothing if the chamber says that its lenses are
-  another run's, or its count of exposures contradicts the journal.
+  another run's, or its count of exposures or its stamp of the last one contradicts the journal.
 - No event alters a finished layer, whether it's new or replayed.
 - If the true thicknesses are within the journal's bounds before an event, they are after it. That
   assumes a chamber that reads exactly, and deposits at most 10% too fast and only what it's asked.
@@ -71,7 +72,7 @@ rescue takes under a second, and giving up takes about five.
   that passes is within tolerance at every combination of the ends.
 - These proofs take the program's own formula for reflection as given. They say nothing of a color
   or a thickness that isn't tested, so several layers that are all partway through their ranges can
-  put a lens outside what `status` shows.
+  put a lens outside what `status` shows, and outside its tolerance.
 
 **The journal**
 - Recording an event adds just one line, which says that event and continues the checksums. Read
@@ -86,7 +87,10 @@ rescue takes under a second, and giving up takes about five.
   that likelier.
 - That the search finds a rescue where there is one. It may miss one, and then recommends stripping.
 - That sensitive layers are read most often.
-- That a whole journal survives a restart, and that damage is told from a torn last line.
+- That a whole journal survives a restart, and that damage is told from a torn last line. A journal
+  that was cut short, or whose end was wiped and looks like one line, can't be told from a shorter
+  one. Only `run` notices that, by asking the chamber, so `status` and `rescue` go by what's left.
+- That stamps tell two copies of a run apart.
 - That messages cross the socket unchanged, and what the commands print.
 - That the true lenses stay within the journal's bounds and end up in tolerance, through kills,
   power cuts, torn writes, failing disks and two controllers at once.
