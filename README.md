@@ -41,8 +41,9 @@ decimal places.
 ## How it works
 The chamber deposits only in short *exposures*, and the controller syncs each one to the journal
 before it asks for it. So at most one reading is ever missing, and the layer is between its last
-reading and the most that one exposure can add. Sensitive layers get shorter exposures. The chamber keeps
-a *stamp* of its last exposure, which is that line's checksum, to tell whose lenses it holds.
+reading and the most that one exposure can add. Sensitive layers get shorter exposures. The
+chamber keeps a *stamp* of its last exposure, which is that line's checksum, so that a journal can
+tell its own lenses.
 
 A search then adjusts the rest of that layer and the later ones, until the coating is in tolerance
 across that range, and across any that earlier crashes left. With 101 layers and 202 colors, a
