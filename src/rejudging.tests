@@ -1,7 +1,15 @@
 // These tests give the real commands a journal whose recipe was saved by a build with a weaker
 // test.
-import server/scenarios { CommandResult, read_file, run_command, write_file }
+import json
+import server/scenarios { CommandResult, read_file, run_command, start_command, write_file }
+import ./events { Event, Plan, Reading, Rescue }
+import ./lenses { Coat, Lenses }
 import ./main
+import ./run { Run }
+import ./samples
+import ./shop { check_lenses_are_good, check_rules, saved_history, true_lenses }
+import ./thickness { Nm }
+import ./tolerance
 
 with scenarios
 
@@ -42,5 +50,80 @@ test "a saved rescue that has gone too far to replace ends in a recommendation t
     }
 
     expect journal_text().starts_with(before)
+  })
+}
+
+// The example loses its first reading, is rescued by this plan, and goes on for this many events.
+// A layer takes five: two exposures, their readings, and its end.
+fn story(plan: Plan, count: Int) -> List<Event> {
+  var run = Run.new(samples.antireflection()), told = List<Event>()
+  for at in 0..3 + count {
+    told.push(match run.phase {
+      :interrupted(_) => :rescue(Rescue { revision: 1, remaining: plan })
+      :exposing(_) if at == 1 => :interrupted(run.bounded_layer())
+      :exposing(open) => :reading(Reading { step: open.step, growth: open.most_growth() })
+      :ready if run.remaining[0] == 0 => :finished(run.bounded_layer())
+      else => :exposure(run.next_exposure(if (at - 3) % 5 == 2 { 3600 } else { 1 }))
+    })
+
+    samples.apply(edit run, told[at])
+  }
+
+  told
+}
+
+// The lenses of that run, if nothing grew that wasn't read.
+fn lenses_of(run: Run) -> Lenses {
+  var batch = Lenses { last_step: run.last_step_read }
+  for at, range in run.finished + [run.current] {
+    if range.low > 0 {
+      batch.coats.push(Coat {
+        layer: at + 1,
+        material: run.design.layers[at].material,
+        nm: range.low,
+      })
+    }
+  }
+
+  batch
+}
+
+type LayerIndex = Int where 0 <= it < 6
+type EventCount = Int where 0 <= it < 30
+
+test "whatever recipe was saved, and wherever it stopped, a run ends in good lenses or a strip" (
+  layer: LayerIndex,
+  excess: u8,
+  count: EventCount,
+) {
+  var plan: Plan = [13.5, 39.1, 49.1, 21.1, 35.5, 104.7]
+  plan[layer] += Nm.units(Int(excess) * 50)
+  saved = samples.journal_lines(samples.antireflection(), story(plan, count)).join("")
+  scenarios.run(main.main, autostart: false, files: [("run/journal", saved.bytes)], () => {
+    before = saved_history()
+    write_file("bench/lenses.json", json.encode(lenses_of(before.run)))
+    _ = start_command("chamber bench")
+    exit_code = run_command(shop.coat).exit_code
+    after = saved_history()
+    expect journal_text().starts_with(saved)
+    expect after.run.finished.first_items(before.run.finished.size) == before.run.finished
+
+    // It decides once if it has to, and before anything is deposited.
+    added = after.entries[before.entries.size..].map(entry => entry.event)
+    was_lost = before.run.phase is :exposing(_)
+    must_decide = was_lost or not tolerance.is_met(before.run.design, before.run.outlook())
+    expect added.count(event => event is :interrupted(_)) == if was_lost { 1 } else { 0 }
+    expect added.count(event => event is :rescue(_) | :strip(_)) == if must_decide { 1 } else { 0 }
+    if must_decide {
+      expect added[if was_lost { 1 } else { 0 }] is :rescue(_) | :strip(_)
+    }
+
+    if after.run.phase is :condemned(_) {
+      check_rules()
+      expect exit_code == 1 and true_lenses() == lenses_of(before.run)
+    } else {
+      check_lenses_are_good()
+      expect exit_code == 0
+    }
   })
 }
