@@ -21,15 +21,12 @@
 - **How far may a rescue stray?** The search starts near the old recipe. About 8% of the random runs
   that it stripped had a rescue that changed some layers by up to 150 nm. We take it that this would
   be a new design. Looking that far would make giving up slower.
-- **Should a run be planned again if its recipe misses the tolerance when it's read back?** That
-  takes a journal from a build with a weaker test. Today such a run can't go on, and isn't stripped
-  either. Any stricter test would stop more of them, unless this is changed too.
 
 ## Rules that must always hold
 1. A finished layer is never deposited again.
-2. A finished layer is never altered in the record.
+2. A finished layer is never altered in the record, even when a run is decided again.
 3. A rescue is accepted only if it meets tolerance at every tested color and thickness.
-4. Deposition never follows a revised recipe before that recipe is durable.
+4. Nothing is deposited by a recipe that doesn't pass, or by a revised one before it's durable.
 5. What's really on the lenses is always within the bounds that the journal gives.
 6. Nothing is deposited on lenses that should be stripped, or by a journal that isn't theirs.
 
@@ -51,9 +48,12 @@
   doubt, in steps of 0.25 nm.
 - A rescue changes only thicknesses, and may leave a layer out. It's saved as a new revision even if
   the later layers stay as they were. The search stops at the first plan that passes.
-- `run` and `rescue` judge the recipe that's in force again when they read a journal. If it misses
-  its tolerance they exit with 3 and change nothing, even on a complete run, but `status` and
-  `history` still work. A recipe that a recorded interruption has ended isn't judged again.
+- `run` and `rescue` judge the recipe that's in force again when they read a journal. If it doesn't
+  pass and a layer is unfinished, they decide again as after a crash, but record an interruption only
+  if a reading was lost. `run` checks the chamber first. Until then `status` still says "Ready", and
+  marks the colors that are out of tolerance.
+- If a complete run's recipe doesn't pass, they record nothing, say that the lenses may miss the
+  tolerance, and exit with 1. `status` begins with the same line, and exits with 0.
 - A recommendation to strip is final. `status` shows the closest plan that was found.
 - A torn last line of the journal is moved to a file `torn-line-N` beside it, or `torn-line-N-2` and
   so on if that's taken. Damage anywhere else stops every command on that run, and the file is left

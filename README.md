@@ -23,8 +23,11 @@ rescues it:
 
 Ctrl-C, SIGTERM or SIGHUP pauses `run` after its next reading, so no rescue is needed. The exit code
 is 1 if the lenses should be stripped or a recipe misses its tolerance, 2 for a bad command or
-recipe, and 3 for trouble with the disk, the journal or the chamber. That includes a journal whose
-recipe turns out to miss its tolerance when it's read back.
+recipe, and 3 for trouble with the disk, the journal or the chamber.
+
+A journal from an earlier build may hold a recipe that doesn't pass today. `run` and `rescue` then
+decide again, as after a crash. If the run is complete, they warn that the lenses may miss the
+tolerance, and exit with 1.
 
 ## A recipe
 [examples/antireflection.json](examples/antireflection.json) is one. Lengths have up to three

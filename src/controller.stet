@@ -74,10 +74,20 @@ pub fn mismatch(greeting: Greeting, id: RunId, run: Run, stamps: [u32]) -> Misma
 }
 
 // Bounds an exposure whose reading was never saved, and decides what to do about it. A crash
-// between the two leaves the decision to the next call.
+// between the two leaves the decision to the next call. A recipe that doesn't pass is decided again
+// in the same way, if any layers remain.
 pub fn recover(edit log: Journal) {
+  // No run is left stuck, and a recipe that passes is left alone unless a reading was lost.
+  claim if succeeds {
+    log.run.phase is :condemned(_) | :complete or (log.run.phase is :ready and log.is_fit)
+  }
+
+  claim if old log.run.phase is :ready and old log.is_fit { Journal.record never called }
+
   if log.run.phase is :exposing(_) { announce(edit log, :interrupted(log.run.bounded_layer())) }
-  if log.run.phase is :interrupted(_) { announce(edit log, rescue.decide(log.run)) }
+  if log.run.phase is :interrupted(_) or (log.run.phase is :ready and not log.is_fit) {
+    announce(edit log, rescue.decide(log.run))
+  }
 }
 
 fn deposit_layer(edit log: Journal, edit connection: Link, signals: SignalQueue) -> SignalKind? {

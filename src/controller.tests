@@ -120,13 +120,15 @@ test "a rescue or a first recipe that's read back isn't followed if it misses to
     (design, told) = each((samples.antireflection(), rescued_by(30)), (too_thick, List<Event>()))
     saved = samples.journal_lines(design, told).join("")
     write_file("run/journal", saved)
-    for command in [shop.coat, "rescue run"] {
-      expect run_command(command) == refusal(journal.Refusal.unfit_recipe.message)
-    }
-
-    expect read_file("run/journal") == saved and true_lenses().coats.is_empty()
     expect run_command("status run").stdout.contains("out of tolerance")
     expect run_command("history run").stdout.lines().size == told.size + 1
+    expect read_file("run/journal") == saved
+
+    revision = saved_history().run.revision + 1
+    result = run_command(shop.coat)
+    expect result.exit_code == 0 and result.stdout.starts_with("rescued by revision {revision}: ")
+    expect result.stdout.ends_with("Complete, by revision {revision}.\n")
+    check_lenses_are_good()
   })
 }
 

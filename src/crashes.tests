@@ -106,6 +106,23 @@ test "a rescue that's followed is durable, even if its first save went wrong" {
   })
 }
 
+// The run's recipe is replaced by one that an earlier build might have let through.
+fn save_unfit_recipe() {
+  var design = samples.parsed(samples.hasty_json)
+  design.layers[0].nm = 26
+  scenarios.write_file("run/journal", samples.header(design).line().text)
+}
+
+test "whatever fails while a recipe is decided again, nothing is deposited by the old one" {
+  with_run(samples.hasty_json, chamber => {
+    save_unfit_recipe()
+    wait(1s)
+    _ = simulate(() => run_command(shop.coat))
+    check_recovery(chamber)
+    expect saved_history().entries[0].event is :rescue(_)
+  })
+}
+
 test "two controllers that start at once deposit each layer once" {
   with_run(samples.hasty_json, _ => {
     results = simulate(only: [], () => tasks.map_index(2, _ => run_command(shop.coat)))
@@ -128,6 +145,15 @@ test "two rescues that start at once save one decision" {
     )
     expect saved_history().entries.size == 3 and saved_history().run.revision == 1
     check_rules()
+  })
+}
+
+test "two rescues that find an unfit recipe at once replace it once" {
+  with_run(samples.hasty_json, _ => {
+    save_unfit_recipe()
+    results = simulate(only: [], () => tasks.map_index(2, _ => run_command("rescue run")))
+    expect results.any(result => result.exit_code == 0)
+    expect saved_history().entries.size == 1 and saved_history().run.revision == 1
   })
 }
 

@@ -6,6 +6,7 @@ import ./events { Event, Reading, Rescue }
 import ./recipe { Recipe }
 import ./run { Run }
 import ./thickness { thickest }
+import ./tolerance
 
 pub type RunId = Text where it.size == 32 and it.bytes.all(byte => byte is '0'..='9' | 'a'..='f')
 
@@ -126,7 +127,8 @@ pub fn replay(bytes: [u8]) -> History {
   while history.read_line(bytes) {}
 
   rest = bytes[history.size..]
-  is_too_long = longest_next_line(history.run) is some(longest) and rest.size > longest
+  is_too_long =
+    not rest.is_empty() and longest_next_line(history.run) is some(longest) and rest.size > longest
   if is_too_long or is_over_a_line(history.checksum, rest) { fail history.damage_at_next_line() }
   history
 }
@@ -134,16 +136,21 @@ pub fn replay(bytes: [u8]) -> History {
 // The most that a crash could have left of the next line, or none if the run has ended.
 fn longest_next_line(run: Run) -> Size? {
   // A pause is shorter than any of these, and a recommendation to strip is shorter than a rescue.
-  longest: List<Event> = match run.phase {
+  rescue: Event =
+    :rescue(Rescue { revision: run.revision + 1, remaining: run.remaining.map(_ => thickest) })
+  var longest: List<Event> = match run.phase {
     :ready => [:exposure(run.next_exposure(3600)), :finished(run.bounded_layer())]
     :exposing(open) => [
       :reading(Reading { step: open.step, growth: open.most_growth() }),
       :interrupted(run.bounded_layer()),
     ]
-    :interrupted(_) => [
-      :rescue(Rescue { revision: run.revision + 1, remaining: run.remaining.map(_ => thickest) }),
-    ]
+    :interrupted(_) => [rescue]
     :condemned(_) | :complete => []
+  }
+
+  // A rescue can be as long as many other lines, so it's only allowed for where one is due.
+  if run.phase is :ready and not tolerance.is_met(run.design, run.outlook()) {
+    longest.push(rescue)
   }
 
   at = Moment.epoch() + 1us  // A time is longest when it has microseconds.

@@ -171,3 +171,14 @@ test "whatever a crash leaves of one line is torn, however long that line could 
     expect replay(concat([lines_of(told).join(""), torn])).entries.size == count
   }
 }
+
+test "a long rescue with no interruption before it can be torn, but only where one is due" {
+  var design = samples.of_indexes(1.52, List.filled(101, 2.0))
+  rescue: Event = :rescue(Rescue { revision: 1, remaining: Run.new(design).remaining })
+  expect replay(samples.journal_lines(design, [rescue]).join("").trim_end()) fails Damaged {
+    line_number: 2,
+  }
+
+  design.tolerance[0].min_percent = 99.0
+  expect replay(samples.journal_lines(design, [rescue]).join("").trim_end()).entries.is_empty()
+}

@@ -11,14 +11,15 @@ pub unique type Journal {
   pub readonly id: RunId,
   pub readonly run: Run,
   pub readonly stamps: List<u32>,  // the checksum of each exposure's line
+  pub readonly is_fit: Bool,       // whether the recipe in force meets tolerance
   judged: ProofOnly<List<Range>>,  // the thicknesses that the recipe in force was judged on
   checksum: u32,
   log: io.Appender,
   lock: io.Lock,
 }
-  // Whether it was just written or was read back, a recipe that can be followed meets tolerance.
+  // Whether it was just written or was read back, the recipe that's in force has been judged.
   claim @run.phase is :interrupted(_) | :condemned(_)
-    or (@run.ends_at(@judged) and tolerance.is_met(@run.design, @judged))
+    or (@run.ends_at(@judged) and @is_fit == tolerance.is_met(@run.design, @judged))
 
   // Nothing that's recorded alters a finished layer.
   claim every method {
@@ -30,7 +31,7 @@ pub table Refusal  | message: Str {
   exists           | "there's already a run in that folder"
   busy             | "another controller is working on that run"
   out_of_tolerance | "that rescue doesn't meet the tolerance"
-  unfit_recipe     | "the journal's latest recipe doesn't meet the tolerance, as status shows"
+  unfit_recipe     | "the recipe that's in force doesn't meet the tolerance"
 }
 
 // Long enough to outlast a command that's only reading.
@@ -115,8 +116,8 @@ pub fn Journal.open(folder: Path) -> Journal {
 
   // A checksum doesn't say who wrote a line, or how that program judged it.
   outlook = run.outlook()
-  can_be_followed = run.phase is :ready | :exposing(_) | :complete
-  if can_be_followed and not tolerance.is_met(run.design, outlook) { fail Refusal.unfit_recipe }
+  is_in_force = run.phase is :ready | :exposing(_) | :complete
+  is_fit = is_in_force and tolerance.is_met(run.design, outlook)
 
   if size < bytes.size {
     name = set_aside(folder, entries.size + 2, bytes[size..])
@@ -128,6 +129,7 @@ pub fn Journal.open(folder: Path) -> Journal {
   io.save(file_in(folder), bytes[..size])
   Journal {
     id: header.run,
+    is_fit,
     judged: proof_only(outlook),
     run,
     stamps,
@@ -158,6 +160,13 @@ pub fn Journal.record(edit self, event: Event) {
   claim before io.Appender.add(_, _) {
     if event is :rescue(rescue) {
       tolerance.is_met(old @run.design, (old @run).outlook_with(rescue.remaining))
+    }
+  }
+
+  // Nor is an exposure, unless its recipe does.
+  claim before io.Appender.add(_, _) {
+    if event is :exposure(_) {
+      (old @run).ends_at(old @judged) and tolerance.is_met(old @run.design, old @judged)
     }
   }
 
@@ -199,10 +208,12 @@ pub fn Journal.record(edit self, event: Event) {
     fail Refusal.out_of_tolerance
   }
 
+  if event is :exposure(_) and not @is_fit { fail Refusal.unfit_recipe }
+
   line = Entry { at: Clock.now(), event }.line(@checksum)
   @log.add(line.text)
   @log.sync()
   if event is :exposure(_) { @stamps.push(line.checksum) }
-  if event is :rescue(_) { @judged = proof_only(next.outlook()) }
+  if event is :rescue(_) { (@is_fit, @judged) = (true, proof_only(next.outlook())) }
   (@run, @checksum) = (next, line.checksum)
 }

@@ -61,6 +61,16 @@ test "a rescue that's out of tolerance isn't written" {
   expect io.read("run/journal") == before and journal.run.revision == 0
 }
 
+test "no exposure is written for a recipe that's read back and misses its tolerance" {
+  var design = samples.antireflection()
+  design.layers[0].nm = 30
+  create("run", samples.header(design))
+  var journal = Journal.open("run")
+  before = io.read("run/journal")
+  expect journal.record(:exposure(journal.run.next_exposure(1))) fails Refusal.unfit_recipe
+  expect io.read("run/journal") == before
+}
+
 test "a rescue is in force only if it's on the disk, whenever the power fails" {
   create_example()
   Fs.power_loss_after = each(0..30)

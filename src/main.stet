@@ -12,7 +12,6 @@ import ./journal { Journal }
 import ./link { Link }
 import ./recipe { Recipe }
 import ./report
-import ./run { Run }
 import ./tolerance
 
 // The chamber is only ever asked for an exposure that the journal has just accepted and synced.
@@ -93,7 +92,7 @@ fn create_run(folder: Path, design: Recipe) -> Exit {
 fn coat_lenses(folder: Path, chamber_folder: Path) -> Exit {
   var log = Journal.open(folder)
   pause = controller.coat(edit log, chamber_folder)
-  exit = conclude(log.run)
+  exit = conclude(log)
 
   // Shells expect a program to end by the signal that it received.
   if pause is some(signal) { Signals.exit_with_signal(signal) }
@@ -103,12 +102,12 @@ fn coat_lenses(folder: Path, chamber_folder: Path) -> Exit {
 fn decide_rescue(folder: Path) -> Exit {
   var log = Journal.open(folder)
   controller.recover(edit log)
-  conclude(log.run)
+  conclude(log)
 }
 
-fn conclude(run: Run) -> Exit {
-  Console.print(report.headline(run, has_controller: false))
-  if run.phase is :condemned(_) { :out_of_tolerance } else { :ok }
+fn conclude(log: Journal) -> Exit {
+  Console.print(report.headline(log.run, has_controller: false, may_miss: not log.is_fit))
+  if log.run.phase is :condemned(_) or not log.is_fit { :out_of_tolerance } else { :ok }
 }
 
 fn show_status(folder: Path) -> Exit {

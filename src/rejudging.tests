@@ -7,7 +7,7 @@ import ./lenses { Coat, Lenses }
 import ./main
 import ./run { Run }
 import ./samples
-import ./shop { check_lenses_are_good, check_rules, saved_history, true_lenses }
+import ./shop { check_lenses_are_good, check_rules, saved_history, true_lenses, with_run }
 import ./thickness { Nm }
 import ./tolerance
 
@@ -50,6 +50,33 @@ test "a saved rescue that has gone too far to replace ends in a recommendation t
     }
 
     expect journal_text().starts_with(before)
+  })
+}
+
+// Each command gives this verdict on a complete run, and none changes its journal.
+fn check_verdict(verdict: Str, exit_code: u8) {
+  before = journal_text()
+  for command in ["rescue run", shop.coat] {
+    expect run_command(command) == CommandResult { exit_code, stdout: "{verdict}\n" }
+  }
+
+  status = run_command("status run")
+  expect status.exit_code == 0 and status.stdout.starts_with("{verdict}\n\n")
+  expect status.stdout.contains("out of tolerance") == (exit_code == 1)
+  expect run_command("history run").exit_code == 0 and journal_text() == before
+}
+
+test "a complete run whose first recipe doesn't pass is said to be in doubt" {
+  with_run(samples.hasty_json, _ => {
+    expect run_command(shop.coat).exit_code == 0
+    check_verdict("Complete, by the original recipe.", 0)
+
+    past = saved_history()
+    var stricter = copy past.header.recipe
+    stricter.tolerance[0].min_percent = 0.4
+    told = past.entries.map(entry => entry.event)
+    write_file("run/journal", samples.journal_lines(stricter, told).join(""))
+    check_verdict("Complete, by the original recipe, but the lenses may miss the tolerance.", 1)
   })
 }
 

@@ -36,7 +36,8 @@ fn describe_percents(percents: [F64]) -> Text {
 
 // Where a run stands, each layer's thickness, and what the finished lenses will reflect.
 pub fn status(run: Run, has_controller: Bool) -> Text {
-  heading = "{headline(run, has_controller)}\n\n"
+  may_miss = run.phase is :complete and not tolerance.is_met(run.design, run.outlook())
+  heading = "{headline(run, has_controller, may_miss)}\n\n"
   match run.phase {
     :ready | :complete => heading + prospects(run, run.remaining)
     :condemned(closest) => heading + prospects(run, closest)
@@ -46,10 +47,11 @@ pub fn status(run: Run, has_controller: Bool) -> Text {
   }
 }
 
-pub fn headline(run: Run, has_controller: Bool) -> Text {
+pub fn headline(run: Run, has_controller: Bool, may_miss: Bool) -> Text {
   place = "layer {run.layer_number()} of {run.design.layers.size}"
   following = if run.revision == 0 { "the original recipe" } else { "revision {run.revision}" }
   match run.phase {
+    :complete if may_miss => "Complete, by {following}, but the lenses may miss the tolerance."
     :complete => "Complete, by {following}."
     :condemned(_) => "Strip the lenses. Even the closest plan that was found misses the tolerance."
     :ready | :exposing(_) if has_controller => "Running {place}, by {following}."

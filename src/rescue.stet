@@ -1,5 +1,5 @@
-// Looks for thicknesses, for the layers still to come, that make up for an interrupted one. The
-// search only proposes, and the tolerance module decides.
+// Looks for thicknesses, for the layers still to come, that make up for an interrupted one or
+// for a recipe that doesn't pass. The search only proposes, and the tolerance module decides.
 import random
 import ./events { Event, Plan, Recommendation, Rescue }
 import ./least_squares { Errors }
@@ -20,7 +20,7 @@ const stray_nm_per_restart = 5.0
 
 // Returns a rescue, or else a recommendation to strip. The same run always gets the same answer.
 pub fn decide(run: Run) -> Event {
-  require run.phase is :interrupted(_)
+  require run.phase is :interrupted(_) | :ready
 
   claim result is :rescue(_) | :strip(_)
   claim if result is :rescue(rescue) { is_acceptable(run, rescue.remaining) }
@@ -44,9 +44,8 @@ fn is_acceptable(run: Run, plan: Plan) -> Bool {
 
 // The old plan, less half of what may have grown unrecorded.
 fn centered_plan(run: Run) -> Plan {
-  :interrupted(unrecorded) = run.phase else panic("only an interrupted run is rescued")
   var plan = copy run.remaining
-  plan[0] -= unrecorded.div(2, :down)
+  if run.phase is :interrupted(unrecorded) { plan[0] -= unrecorded.div(2, :down) }
   plan
 }
 

@@ -152,10 +152,11 @@ pub fn Run.allows(self, event: Event) -> Bool {
     :finished(layer) => @phase is :ready and @remaining[0] == 0 and layer == @bounded_layer()
     :paused => @phase is :ready
     :interrupted(layer) => @phase is :exposing(_) and layer == @bounded_layer()
-    :rescue(rescue) => @phase is :interrupted(_)
+    // A recipe may be replaced with no interruption, since a later build may find that it's unfit.
+    :rescue(rescue) => @phase is :interrupted(_) | :ready
       and rescue.revision == @revision + 1
       and rescue.remaining.size == @remaining.size
-    :strip(advice) => @phase is :interrupted(_) and advice.closest.size == @remaining.size
+    :strip(advice) => @phase is :interrupted(_) | :ready and advice.closest.size == @remaining.size
   }
 }
 

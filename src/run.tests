@@ -51,9 +51,11 @@ test "events that don't follow are refused" {
   expect not run.allows(:exposure(Exposure { ..next, layer: 1 }))
   expect not run.allows(:exposure(Exposure { ..next, revision: 1 }))
   expect not run.allows(:finished(run.bounded_layer()))
-  expect not run.allows(:rescue(Rescue { revision: 1, remaining: run.remaining }))
+  expect not run.allows(:rescue(Rescue { revision: 2, remaining: run.remaining }))
 
   run.apply(:exposure(next))
+  expect not run.allows(:rescue(Rescue { revision: 1, remaining: run.remaining }))
+  expect not run.allows(:strip(Recommendation { closest: run.remaining }))
   expect read(edit run, 4.401) fails OutOfOrder {}
   expect not run.allows(:reading(Reading { step: 1, growth: 4 }))
   expect not run.allows(:interrupted(Layer { layer: 2, thickness: run.current }))
