@@ -3,6 +3,7 @@
 part variants
 
 import math { tau }
+import ./complex { Complex }
 
 pub data Film { index: F64, nanometers: F64 }
 
@@ -32,6 +33,7 @@ pub fn Stack.reflectance(self, wavelength: F64) -> F64 {
 // The amplitude just above the lowest `count` films.
 spec fn Stack.amplitude_above(self, count: Int, wavelength: F64) -> Complex {
   if count <= 0 or count > @films.size { return Complex.real(fresnel(@index_at(0), @glass_index)) }
+
   inside = @amplitude_above(count - 1, wavelength).times(round_trip(@films[count - 1], wavelength))
   cross_surface(@top_surface(count - 1), inside)
 }
@@ -101,27 +103,4 @@ fn cross_surface_slope(surface: F64, inside: Complex) -> Complex {
 // Dividing by this adds up the light that bounces back and forth below a surface.
 fn echoes(surface: F64, inside: Complex) -> Complex {
   Complex { re: 1.0 + surface * inside.re, im: surface * inside.im }
-}
-
-pub type Complex { re: F64, im: F64 }
-
-fn Complex.real(re: F64) -> Complex { Complex { re, im: 0.0 } }
-
-// Whether this points along `other`, or less than half a turn counterclockwise from it.
-pub fn Complex.is_left_of(self, other: Complex) -> Bool {
-  cross = other.re * @im - other.im * @re
-  if cross == 0.0 { @dot(other) > 0.0 } else { cross > 0.0 }
-}
-
-fn Complex.dot(self, other: Complex) -> F64 { @re * other.re + @im * other.im }
-
-fn Complex.norm_squared(self) -> F64 { @dot(self) }
-
-fn Complex.times(self, other: Complex) -> Complex {
-  Complex { re: @re * other.re - @im * other.im, im: @re * other.im + @im * other.re }
-}
-
-fn Complex.over(self, divisor: Complex) -> Complex {
-  scale = 1.0 / divisor.norm_squared()
-  @times(Complex { re: divisor.re * scale, im: -divisor.im * scale })
 }
