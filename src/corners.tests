@@ -1,19 +1,5 @@
-import random
-import ./samples
+import ./samples { doubtful }
 import ./textbook
-import ./thickness { Nm }
-
-// A coating with every layer in doubt, by at least a third of `widest`.
-fn doubtful(seed: u64, layers: Size, widest: Nm) -> (Recipe, List<Range>) {
-  var rng = random.new(seed)
-  design = samples.of_indexes(1.52, List.filled_by(layers, _ => 1.35 + rng.float()))
-  ranges = List.filled_by(layers, _ => {
-    low = Nm.units(30_000 + rng.below(100_000))
-    Range { low, high: low + widest - Nm.units(rng.below(widest.units * 2 / 3)) }
-  })
-
-  (design, ranges)
-}
 
 fn percents(found: Extremes) -> (F64, F64) {
   (100.0 * found.dimmest.reflectance(550.0), 100.0 * found.brightest.reflectance(550.0))

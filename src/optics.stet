@@ -1,6 +1,6 @@
 // How much light a stack of thin films reflects. The light comes straight down from the air, and
 // the films absorb none of it.
-part variants
+part bounds, variants
 
 import math { tau }
 import ./complex { Complex }
@@ -85,8 +85,7 @@ fn phase_per_nanometer(film: Film, wavelength: F64) -> F64 { 2.0 * tau * film.in
 
 // The delay of light that crosses a film and comes back.
 fn round_trip(film: Film, wavelength: F64) -> Complex {
-  phase = phase_per_nanometer(film, wavelength) * film.nanometers
-  Complex { re: phase.cos(), im: -phase.sin() }
+  Complex.clockwise(phase_per_nanometer(film, wavelength) * film.nanometers)
 }
 
 // The amplitude just above a surface, given the one just below it.

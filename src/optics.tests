@@ -1,4 +1,7 @@
+import ./recipe { Recipe }
+import ./samples as coatings
 import ./textbook
+import ./thickness { Nm, Range }
 
 // An index from 1 to 3.55, and a thickness of up to 655 nm.
 type Samples = List<(u8, u16)> where it.size <= 12
@@ -75,4 +78,71 @@ test "the extreme variants are the textbook's, out of all of them" (
   extremes = stack.extreme_variants(others, wavelength)
   expect is_near(extremes.dimmest.reflectance(wavelength), shares[0])
   expect is_near(extremes.brightest.reflectance(wavelength), shares[shares.size - 1])
+}
+
+// The least and the most percent, by the bounds alone.
+fn bounds_of(design: Recipe, ranges: [Range], wavelength: Int) -> (F64, F64) {
+  thinnest = design.stack(ranges.map(range => F64(range.low)))
+  extra = ranges.map(range => F64(range.high - range.low))
+  (
+    100.0 * thinnest.least_reflectance(extra, F64(wavelength)),
+    100.0 * thinnest.most_reflectance(extra, F64(wavelength)),
+  )
+}
+
+// With only 16 indexes, neighbors often have the same one, and so may the air or the glass.
+test "with one or two uncertain films, however wide their ranges, the bounds are the truth" (
+  films: [(u8, u8); 6],
+  first: u8,
+  second: u8,
+  widths: [u8; 2],
+  color: u8,
+) {
+  design = coatings.of_indexes(1.5, films.map(((index, _)) => 1.0 + F64(index % 16) / 10.0))
+  var ranges = films.map(((_, nm)) => Range.exactly(Nm(1) * Int(nm)))
+  layers = (Int(first) % 6, Int(second) % 6)
+  ranges[layers.0].high += Nm(1) * Int(widths[0])
+  ranges[layers.1].high += Nm.units(Int(widths[1]).pow(2) * 5)
+  wavelength = 400 + Int(color)
+  (least, most) = bounds_of(design, ranges, wavelength)
+  expect -1e-9 <= textbook.scan(design, ranges, layers, wavelength, :least) - least <= 0.001
+  expect -1e-9 <= most - textbook.scan(design, ranges, layers, wavelength, :most) <= 0.001
+}
+
+// Between two mirrors, a half wave lets 550 nm through as if there were only glass. With 20 pairs,
+// it has to be right to about a millionth of a nanometer.
+test "the bounds find a cavity's resonance, however narrow it is" {
+  pairs = each(2, 5, 10, 20, 40, 1000)
+  mirror = List.filled_by(2 * pairs + 1, at => {
+    if at % 2 == 0 {
+      Film { index: 2.2, nanometers: 62.5 }
+    } else {
+      Film { index: 1.375, nanometers: 100.0 }
+    }
+  })
+
+  stack = Stack {
+    glass_index: 1.5,
+    films: mirror + [Film { index: 1.375, nanometers: 199.0 }] + mirror,
+  }
+
+  var extra = List.filled(stack.films.size, 0.0)
+  extra[mirror.size] = 3.0
+  least = stack.least_reflectance(extra, 550.0)
+
+  // The deepest are past what a float can follow, so there the bound claims nothing.
+  expect if pairs <= 20 { (least - 0.04).abs() < 1e-6 } else { least == 0.0 }
+}
+
+type FilmCount = Int where 3 <= it <= 24
+
+test "however many films are uncertain, no coating is found outside the bounds" (
+  seed: u64,
+  films: FilmCount,
+  widest: u8,
+) {
+  (design, ranges) = coatings.doubtful(seed, films, Nm.units(10 + Int(widest).pow(2)))
+  (least, most) = bounds_of(design, ranges, 550)
+  expect least <= textbook.search(design, ranges, 550, :least, tries: 1) + 1e-9
+  expect most >= textbook.search(design, ranges, 550, :most, tries: 1) - 1e-9
 }

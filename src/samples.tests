@@ -1,8 +1,10 @@
 // Recipes and runs that several modules' tests use.
+import random
 import ./events { Event, Reading }
 import ./history { Entry, Header }
 import ./recipe { Recipe }
 import ./run { Run }
+import ./thickness { Nm, Range }
 
 pub const antireflection_json: [u8] = embed "../examples/antireflection.json"
 
@@ -21,6 +23,18 @@ pub fn of_indexes(glass_index: F64, indexes: [F64]) -> Recipe {
   }
 
   Recipe { glass_index, materials, layers, tolerance: [recipe.Band { from_nm: 550, to_nm: 550 }] }
+}
+
+// A coating with every layer in doubt, by at least a third of `widest`.
+pub fn doubtful(seed: u64, layers: Size, widest: Nm) -> (Recipe, List<Range>) {
+  var rng = random.new(seed)
+  design = of_indexes(1.52, List.filled_by(layers, _ => 1.35 + rng.float()))
+  ranges = List.filled_by(layers, _ => {
+    low = Nm.units(30_000 + rng.below(100_000))
+    Range { low, high: low + widest - Nm.units(rng.below(widest.units * 2 / 3)) }
+  })
+
+  (design, ranges)
 }
 
 // Carries a run on without mishap, until this many layers are finished.
