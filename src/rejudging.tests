@@ -8,6 +8,7 @@ import ./main
 import ./run { Run }
 import ./samples
 import ./shop { check_lenses_are_good, check_rules, saved_history, true_lenses, with_run }
+import ./textbook
 import ./thickness { Nm }
 import ./tolerance
 
@@ -78,6 +79,40 @@ test "a complete run whose first recipe doesn't pass is said to be in doubt" {
     write_file("run/journal", samples.journal_lines(stricter, told).join(""))
     check_verdict("Complete, by the original recipe, but the lenses may miss the tolerance.", 1)
   })
+}
+
+// The saved run may have left these lenses, which are bad. So it's in doubt, and status's figures
+// take them in.
+fn check_is_doubted(revision: Int, lenses: [F64], wavelength: Int, reflected: Str) {
+  run = saved_history().run
+  for at, range in run.finished { expect F64(range.low) <= lenses[at] <= F64(range.high) }
+
+  percent = textbook.percent(run.design, lenses, wavelength)
+  expect percent.to_fixed(4) == reflected and not textbook.is_in_tolerance(run.design, lenses)
+  check_verdict("Complete, by revision {revision}, but the lenses may miss the tolerance.", 1)
+
+  status = run_command("status run").stdout
+  row = status.lines().first_where(line => line.starts_with("{wavelength} nm"))
+    else panic("it's tested")
+  figures = row.words().filter_map(word => word.to_float())
+  expect figures[1] <= percent.round_to(4) <= figures[2]
+}
+
+test "two wide ranges don't pass if the lenses miss inside them" {
+  with_saved("two", _ => {
+    check_is_doubted(3, [86.421, 96.599, 90.243, 119.761, 55.154], 531, "21.8518")
+  })
+}
+
+test "six ranges don't pass if the lenses miss inside them" {
+  with_saved("six", _ => {
+    exact = saved_history().run.finished[6..].map(range => F64(range.low))
+    check_is_doubted(6, [96.8, 82.85, 96.6, 111.95, 51.0, 139.462] + exact, 590, "77.9421")
+  })
+}
+
+test "three wide ranges still pass if they hold everywhere" {
+  with_saved("wide", _ => check_verdict("Complete, by revision 3.", 0))
 }
 
 // The example loses its first reading, is rescued by this plan, and goes on for this many events.
