@@ -142,3 +142,28 @@ test "whatever the films and their ranges, the dimmest and brightest ends are te
     expect tested.any(percent => (percent - wanted).abs() < 1e-9)
   }
 }
+
+// The figures take in whatever the textbook's search finds, and a limit that it breaks isn't met.
+fn check_against_search(design: Recipe, ranges: [Range]) {
+  tested = tested_percents(design, ranges, 550)
+  least = textbook.search(design, ranges, 550, :least, tries: 3) + 1e-9
+  most = textbook.search(design, ranges, 550, :most, tries: 3) - 1e-9
+  expect tested.any(percent => percent <= least) and tested.any(percent => percent >= most)
+
+  var strict = copy design
+  strict.tolerance = [Band { from_nm: 550, to_nm: 550, min_percent: least }]
+  expect not is_met(strict, ranges)
+  strict.tolerance = [Band { from_nm: 550, to_nm: 550, max_percent: most }]
+  expect not is_met(strict, ranges)
+}
+
+type FewLayers = Int where 1 <= it <= 8
+
+test "nothing within the ranges is outside the figures, or passes a limit that it breaks" (
+  seed: u64,
+  layers: FewLayers,
+  widest: u8,
+) {
+  (design, ranges) = samples.doubtful(seed, layers, Nm.units(1000 + 200 * Int(widest)))
+  check_against_search(design, ranges)
+}
