@@ -115,6 +115,21 @@ test "three wide ranges still pass if they hold everywhere" {
   with_saved("wide", _ => check_verdict("Complete, by revision 3.", 0))
 }
 
+test "fifteen ranges don't pass if the lenses miss at their ends" {
+  with_saved("fifteen", _ => {
+    ranges = saved_history().run.finished
+    lenses = List.filled_by(
+      16,
+      at => F64(if at + 1 is 1 | 2 | 15 { ranges[at].low } else { ranges[at].high }),
+    )
+    check_is_doubted(15, lenses, 510, "76.1800")
+  })
+}
+
+test "a mirror that was interrupted in all its fifteen layers still passes" {
+  with_saved("mirror", _ => check_verdict("Complete, by revision 15.", 0))
+}
+
 // The example loses its first reading, is rescued by this plan, and goes on for this many events.
 // A layer takes five: two exposures, their readings, and its end.
 fn story(plan: Plan, count: Int) -> List<Event> {
