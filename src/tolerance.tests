@@ -167,3 +167,14 @@ test "nothing within the ranges is outside the figures, or passes a limit that i
   (design, ranges) = samples.doubtful(seed, layers, Nm.units(1000 + 200 * Int(widest)))
   check_against_search(design, ranges)
 }
+
+type ManyLayers = Int where 13 <= it <= 20
+
+test "the same holds with too many uncertain layers to try every combination of their ends" (
+  seed: u64,
+  layers: ManyLayers,
+  widest: u8,
+) {
+  (design, ranges) = samples.doubtful(seed, layers, Nm.units(1000 + 60 * Int(widest)))
+  check_against_search(design, ranges)
+}
