@@ -59,7 +59,6 @@ pub fn Arc.add_steady_parts(self, edit arcs: List<Arc>) {
 // Adds the mapped arc, and returns the angle that this one spans as seen from the map's pole.
 // Returns none if it passes too near that pole.
 pub fn Arc.add_mapped(self, map: Mobius, edit arcs: List<Arc>) -> F64? {
-  // allow(may-not-terminate): each call halves the arc, which is soon straight enough or at the pole.
   span = map.span(@from, @to)
   mapped = Arc { from: try map.apply(@from), to: try map.apply(@to), bend: @bend + span }
 
@@ -67,6 +66,8 @@ pub fn Arc.add_mapped(self, map: Mobius, edit arcs: List<Arc>) -> F64? {
   // since it makes the bend over half a turn.
   if mapped.bend.abs() > sharpest_bend {
     [first, second] = @split(0.5)
+
+    // allow(may-not-terminate): each half is soon straight enough, or else too near the pole.
     return try first.add_mapped(map, edit arcs) + try second.add_mapped(map, edit arcs)
   }
 
@@ -77,12 +78,12 @@ pub fn Arc.add_mapped(self, map: Mobius, edit arcs: List<Arc>) -> F64? {
 // Adds the corners of a path that never strays to the arc's left, but for its end. Where the arc
 // bulges to the right, that follows its tangents to within `slack`.
 pub fn Arc.add_corners(self, slack: F64, edit corners: List<Complex>) {
-  // allow(may-not-terminate): each call quarters the height of the apex.
   if @bend >= 0.0 { return corners.push(@from) }
 
   half_chord = (@to - @from) / 2.0
   height = half_chord * Complex { re: 0.0, im: @bend.tan() }
   if height.norm() > slack {
+    // allow(may-not-terminate): each half has about a quarter of the height.
     for half in @split(0.5) { half.add_corners(slack, edit corners) }
   } else {
     corners.extend([@from, @from + half_chord + height])

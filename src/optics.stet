@@ -85,7 +85,8 @@ fn phase_per_nanometer(film: Film, wavelength: F64) -> F64 { 2.0 * tau * film.in
 
 // The delay of light that crosses a film and comes back.
 fn round_trip(film: Film, wavelength: F64) -> Complex {
-  Complex.clockwise(phase_per_nanometer(film, wavelength) * film.nanometers)
+  phase = phase_per_nanometer(film, wavelength) * film.nanometers
+  Complex { re: phase.cos(), im: -phase.sin() }
 }
 
 // The amplitude just above a surface, given the one just below it.

@@ -121,7 +121,6 @@ fn add_side(
   points: [Complex],
   slack: F64,
 ) {
-  // allow(may-not-terminate): each call has fewer points beyond its chord.
   outward = Complex { re: to.im - from.im, im: from.re - to.re }
   beyond = points.filter(point => (point - from).dot(outward) > 0.0)
   if beyond.is_empty() { return corners.extend([from, to]) }
@@ -130,6 +129,7 @@ fn add_side(
   offset = outward * ((peak - from).dot(outward) / outward.norm_squared())
   if offset.norm() <= slack { return corners.extend([from + offset, to + offset]) }
 
+  // allow(may-not-terminate): each call has fewer points beyond its chord.
   add_side(edit corners, from, peak, beyond, slack)
   add_side(edit corners, peak, to, beyond, slack)
 }

@@ -4,7 +4,8 @@ import ./optics { Extremes, Film, Stack, is_between }
 import ./recipe { Recipe }
 import ./thickness { Nm, Range }
 
-// Whether every tested coating reflects every tested color within its band's limits.
+// Whether every coating within the ranges is shown to reflect every tested color within its band's
+// limits.
 pub fn is_met(design: Recipe, ranges: [Range]) -> Bool {
   require ranges.size == design.layers.size
 
@@ -12,6 +13,16 @@ pub fn is_met(design: Recipe, ranges: [Range]) -> Bool {
     every wavelength in band.wavelengths() {
       every percent in tested_percents(design, ranges, wavelength) {
         band.min_percent <= percent <= band.max_percent
+      }
+    }
+  }
+
+  // So both bounds are within the limits.
+  claim if result {
+    every band in design.tolerance {
+      every wavelength in band.wavelengths() {
+        band.min_percent <= bounds(design, ranges, wavelength).least
+          and bounds(design, ranges, wavelength).most <= band.max_percent
       }
     }
   }
@@ -33,9 +44,38 @@ pub fn is_met(design: Recipe, ranges: [Range]) -> Bool {
   }))
 }
 
-// What each tested coating reflects of one color. From each anchor, every uncertain layer is swept
-// across its range in turn. Trying every combination would multiply the cost at each crash.
+pub data Bounds { least: F64, most: F64 }
+
+// No coating within the ranges reflects a smaller percentage of this color, or a greater one.
+pub fn bounds(design: Recipe, ranges: [Range], wavelength: Int) -> Bounds {
+  require ranges.size == design.layers.size
+
+  thinnest = design.stack(ranges.map(range => F64(range.low)))
+  if ranges.all(range => range.is_exact()) {
+    percent = percent_reflected(thinnest, wavelength)
+    return Bounds { least: percent, most: percent }
+  }
+
+  extra = ranges.map(range => F64(range.high - range.low))
+  Bounds {
+    least: as_percent(thinnest.least_reflectance(extra, F64(wavelength))),
+    most: as_percent(thinnest.most_reflectance(extra, F64(wavelength))),
+  }
+}
+
+// The percentages of one color that have to be within its band. The samples are within the bounds,
+// but for rounding. The prover can't show that, so they're tested too, and what's proved of them
+// doesn't rest on the bounds.
 pub fn tested_percents(design: Recipe, ranges: [Range], wavelength: Int) -> List<F64> {
+  require ranges.size == design.layers.size
+
+  Bounds { least, most } = bounds(design, ranges, wavelength)
+  sampled_percents(design, ranges, wavelength) + [least, most]
+}
+
+// What some coatings reflect of one color. From each anchor, every uncertain layer is swept across
+// its range in turn.
+fn sampled_percents(design: Recipe, ranges: [Range], wavelength: Int) -> List<F64> {
   require ranges.size == design.layers.size
 
   claim every anchor in anchors(design, ranges, wavelength) {
