@@ -24,6 +24,7 @@ pub fn decide(run: Run) -> Event {
 
   claim result is :rescue(_) | :strip(_)
   claim if result is :rescue(rescue) { is_acceptable(run, rescue.remaining) }
+  claim if result is :strip(advice) { not is_acceptable(run, advice.closest) }
 
   var search = Search { run, closest: Attempt.of(run, centered_plan(run), margins[0], []) }
   var rng = random.new(1)
@@ -35,7 +36,13 @@ pub fn decide(run: Run) -> Event {
     }
   }
 
-  :strip(Recommendation { closest: search.closest.plan })
+  // An obstacle's gap is only an estimate, so the closest plan may be better than it looked.
+  closest = search.closest.plan
+  if is_acceptable(run, closest) {
+    :rescue(Rescue { revision: run.revision + 1, remaining: closest })
+  } else {
+    :strip(Recommendation { closest })
+  }
 }
 
 fn is_acceptable(run: Run, plan: Plan) -> Bool {
@@ -78,20 +85,26 @@ fn Search.refine(edit self, start: Plan) -> Plan? {
   none
 }
 
-// A coating that got a plan refused, though its anchors passed. The search steers by it from then
-// on. Each layer is `excess` nanometers above the low end of its range, wherever a plan puts that.
-type Obstacle { band: Band, wavelength: Int, excess: List<F64> }
+// The coating that came nearest to a bound which got a plan refused, though its anchors passed. The
+// search steers by it from then on. Each layer is `excess` nanometers above the low end of its
+// range, wherever a plan puts that, and the bound is taken to stay `gap` points from what it
+// reflects.
+type Obstacle { band: Band, wavelength: Int, excess: List<F64>, gap: F64 }
 
 fn obstacles_to(run: Run, plan: Plan) -> List<Obstacle> {
   ranges = run.outlook_with(plan)
   var obstacles = List<Obstacle>()
   for band in run.design.tolerance {
     for wavelength in band.wavelengths() {
+      bounds = tolerance.bounds(run.design, ranges, wavelength)
+      if band.allows(bounds.least) and band.allows(bounds.most) { continue }
+
       extremes = tolerance.swept_extremes(run.design, ranges, wavelength)
-      for stack in [extremes.dimmest, extremes.brightest] {
-        if band.allows(tolerance.percent_reflected(stack, wavelength)) { continue }
+      for (stack, bound) in [(extremes.dimmest, bounds.least), (extremes.brightest, bounds.most)] {
+        if band.allows(bound) { continue }
+        gap = bound - tolerance.percent_reflected(stack, wavelength)
         excess = List.filled_by(ranges.size, at => stack.films[at].nanometers - F64(ranges[at].low))
-        obstacles.push(Obstacle { band, wavelength, excess })
+        obstacles.push(Obstacle { band, wavelength, excess, gap })
       }
     }
   }
@@ -115,7 +128,13 @@ fn Attempt.of(run: Run, take plan: Plan, margin: F64, obstacles: [Obstacle]) -> 
 
   for obstacle in obstacles {
     nanometers = List.filled_by(ranges.size, at => F64(ranges[at].low) + obstacle.excess[at])
-    attempt.weigh(run.design.stack(nanometers), obstacle.band, obstacle.wavelength, margin)
+    attempt.weigh(
+      run.design.stack(nanometers),
+      obstacle.band,
+      obstacle.wavelength,
+      margin,
+      obstacle.gap,
+    )
   }
 
   for at, nm in attempt.plan {
@@ -126,8 +145,15 @@ fn Attempt.of(run: Run, take plan: Plan, margin: F64, obstacles: [Obstacle]) -> 
 }
 
 // Counts what one coating reflects of one color. The plan is for its outermost films.
-fn Attempt.weigh(edit self, stack: Stack, band: Band, wavelength: Int, margin: F64) {
-  percent = tolerance.percent_reflected(stack, wavelength)
+fn Attempt.weigh(
+  edit self,
+  stack: Stack,
+  band: Band,
+  wavelength: Int,
+  margin: F64,
+  gap: F64 = 0.0,
+) {
+  percent = tolerance.percent_reflected(stack, wavelength) + gap
   @worst_miss = max(@worst_miss, miss(band, percent, 0.0).abs())
   error = miss(band, percent, margin)
   if error == 0.0 { return }

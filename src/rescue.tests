@@ -160,17 +160,22 @@ test "a rescue is found where a thickness inside the ranges is the one in the wa
 
 // A run with all but two layers interrupted, whose bands leave just room for a known plan that's
 // a few nanometers from the old one.
-fn barely_rescuable(seed: u64, layers: Size) -> Run {
+fn barely_rescuable(
+  seed: u64,
+  layers: Size,
+  loss_choices: Int = 10,
+  room_parts: F64 = 100.0,
+) -> Run {
   var rng = random.new(seed)
   var design = samples.of_indexes(1.52, List.filled_by(layers, _ => 1.35 + rng.float()))
-  losses = List.filled_by(layers - 2, _ => 4 + rng.below(10))
+  losses = List.filled_by(layers - 2, _ => 4 + rng.below(loss_choices))
   draft = interrupted_often(design, losses)
   known = centered_plan(draft).map(nm => nearest_amount(F64(nm) + 8.0 * rng.float() - 4.0))
   design.tolerance = [450, 550].map(color => {
     percents = tolerance.tested_percents(design, draft.outlook_with(known), color)
       .sorted_by(percent => percent)
     (least, most) = (percents[0], percents[percents.size - 1])
-    room = (most - least) / 100.0
+    room = (most - least) / room_parts
     Band {
       from_nm: color,
       to_nm: color,
@@ -205,4 +210,11 @@ test "where a rescue is known to be near, one is found" {
     .filled_by(40, seed => seed)
     .filter(seed => rescue_of(barely_rescuable(u64(seed), layers)) is none)
   expect missed == []
+}
+
+// With losses of up to 36 nm, these runs' worst coatings are on none of the sweeps.
+test "a rescue is found where only the bounds show what's in the way" {
+  (layers, seed) = each((4, 31), (5, 34), (5, 65), (6, 36), (6, 43), (8, 1))
+  run = barely_rescuable(u64(seed), layers, loss_choices: 30, room_parts: 300.0)
+  expect rescue_of(run) is not none
 }
