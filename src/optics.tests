@@ -146,3 +146,26 @@ test "however many films are uncertain, no coating is found outside the bounds" 
   expect least <= textbook.search(design, ranges, 550, :least, tries: 1) + 1e-9
   expect most >= textbook.search(design, ranges, 550, :most, tries: 1) - 1e-9
 }
+
+test "with enough uncertain films to need hulls, the bounds stay near the truth" {
+  (design, ranges) = coatings.doubtful(u64(each(0..6)), 30, 3)
+  (least, most) = bounds_of(design, ranges, 550)
+  expect 0.0 <= textbook.search(design, ranges, 550, :least, tries: 4) + 1e-9 - least < 0.03
+  expect 0.0 <= most - textbook.search(design, ranges, 550, :most, tries: 4) + 1e-9 < 0.03
+}
+
+test "a mirror is still shown to be one with all of its 61 films in doubt" {
+  design =
+    coatings.of_indexes(1.52, List.filled_by(61, at => if at % 2 == 0 { 2.2 } else { 1.375 }))
+  ranges = List.filled_by(61, at => {
+    if at % 2 == 0 { Range { low: 61, high: 64 } } else { Range { low: 98, high: 102 } }
+  })
+
+  expect bounds_of(design, ranges, each(520, 550, 590)).0 > 99.99
+}
+
+// Nothing here depends on the processor or the time, so a verdict doesn't either.
+test "the bounds are the same to the last bit on any machine" {
+  (design, ranges) = coatings.doubtful(1, 40, 3)
+  expect bounds_of(design, ranges, 550) == (12.249188854519378, 59.742315750895855)
+}
