@@ -49,8 +49,35 @@ chamber keeps a *stamp* of its last exposure, which is that line's checksum, so 
 tell its own lenses.
 
 A search then adjusts the rest of that layer and the later ones, until the coating is in tolerance
-across that range, and across any that earlier crashes left. With 101 layers and 202 colors, a
-rescue takes under a second, and giving up takes about five.
+at every combination of thicknesses in that range and in any that earlier crashes left. It keeps
+near the old recipe, so it can miss a rescue that amounts to a new design. With 101 layers and 202
+colors, a rescue takes about a second after a dozen crashes, and 9 s after a crash in every layer.
+Giving up after one crash takes about six.
+
+## How cautious the test is
+For each color, the test works out two bounds, and `status` shows them. It follows an outline of all
+the light that the layers so far may reflect, outward from the glass. With one or two uncertain
+layers that's exact, but for rounding. With more, the outline is enlarged whenever it gets too
+intricate, which can only refuse a good plan.
+
+This is how far the bounds were beyond the worst coatings that a separate search found, in
+percentage points. The random coatings had indexes from 1.35 to 2.35, and three exact layers as
+well.
+
+| Coating | Uncertain layers | Widest range | Bounds measured | 9 in 10 within | 99 in 100 within | Worst |
+|-|-:|-:|-:|-:|-:|-:|
+| Random | 1 | 300 nm | 1,000 | 0.0001 | 0.0001 | 0.0001 |
+| Random | 2, 3 | 25 nm | 2,000 | 0.0001 | 0.0001 | 0.0001 |
+| Random | 6 | 15 nm | 1,000 | 0.0001 | 0.0001 | 0.0002 |
+| Random | 12 | 15 nm | 1,000 | 0.0001 | 0.0007 | 0.08 |
+| Random | 20 | 6 nm | 400 | 0.0001 | 0.29 | 3.1 |
+| Random | 40 | 3 nm | 400 | 0.009 | 0.13 | 4.4 |
+| The filter of 101 layers | 12 | 2.2 nm | 400 | 0.0001 | 0.0003 | 0.0003 |
+| The filter of 101 layers | 101 | 0.5 nm | 80 | 0.0007 | 0.004 | 0.004 |
+
+There's one exception, even for one uncertain layer. If a range takes in a resonance between mirrors
+that each pass less than about 1e-11 of the light, a float can't follow it. The bounds are then 0%
+and 100%.
 
 ## What's proved
 **Depositing**
@@ -66,17 +93,20 @@ rescue takes under a second, and giving up takes about five.
   The simulator is proved to keep to that rate, and to report just what it deposited.
 
 **Tolerance**
-- An open journal lets a recipe be followed only if it's within tolerance at every tested color and
-  thickness. That's checked when a rescue is written, and again whenever `run` or `rescue` reads the
-  journal back. Unless it's interrupted again, a run ends at just the thicknesses that were tested.
+- Neither a rescue nor an exposure is written unless its recipe passes the test. That's checked when
+  a rescue is written, and again whenever `run` or `rescue` reads the journal back. Unless it's
+  interrupted again, a run ends within just the ranges that were tested.
+- Unless it fails, recovery leaves a run complete, to be stripped, or ready with a recipe that
+  passes. It records nothing for a run that's ready with one already.
+- A recipe passes only if both bounds are within the limits at every tested color. That the bounds
+  enclose every thickness is only tested, so some sample coatings have to be within the limits too.
 - Colors are tested at both edges of each band and at most a step apart. Each uncertain layer is
-  tested at both ends of its range and at most 0.25 nm apart, while the others are at their middles,
-  and at each of two combinations of their ends.
+  sampled at both ends of its range and at most 0.25 nm apart, while the others are at their
+  middles, and at each of two combinations of their ends.
 - With up to 12 uncertain layers, those two are the dimmest and the brightest of all. So a recipe
   that passes is within tolerance at every combination of the ends.
 - These proofs take the program's own formula for reflection as given. They say nothing of a color
-  or a thickness that isn't tested, so several layers that are all partway through their ranges can
-  put a lens outside what `status` shows, and outside its tolerance.
+  that isn't tested.
 
 **The journal**
 - Recording an event adds just one line, which says that event and continues the checksums. Read
@@ -86,9 +116,8 @@ rescue takes under a second, and giving up takes about five.
 
 ## What's only tested
 - The optics, against the textbook's matrix method.
-- With 13 or more uncertain layers, the choice of the dimmest and brightest ends, which can miss. On
-  50 random coatings with ranges of up to 6 nm, it missed one or the other in 4. Wider ranges make
-  that likelier.
+- That the bounds enclose every combination of thicknesses, and how closely. They're compared with a
+  search by the textbook's method, and their geometry with single points that take the same steps.
 - That the search finds a rescue where there is one. It may miss one, and then recommends stripping.
 - That sensitive layers are read most often.
 - That a whole journal survives a restart, and that damage is told from a torn last line. A journal

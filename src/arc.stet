@@ -42,8 +42,8 @@ pub fn Arc.add_steady_parts(self, edit arcs: List<Arc>) {
   (first, last) = (@from.dot((@to - @from) * turn), @to.dot((@to - @from) / turn))
   if not (first < 0.0 < last or last < 0.0 < first) { return arcs.push(self) }
 
-  // In between, that has the sign of first + rise * s + last * s * s, where s is share / (1 -
-  // share). This finds the positive root, in a way that doesn't cancel.
+  // With s = share / (1 - share), that growth has the sign of first + rise * s + last * s * s.
+  // This finds the positive root, in a way that doesn't cancel.
   rise = (@to - @from).dot(@to + @from)
   root = (rise * rise - 4.0 * first * last).sqrt()
   pivot = -(rise + root.copysign(rise)) / 2.0

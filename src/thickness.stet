@@ -19,7 +19,7 @@ pub fn Range.middle(self) -> F64 { (F64(@low) + F64(@high)) / 2.0 }
 
 const sample_spacing: Nm = 0.25
 
-// The thicknesses that are tested across this range.
+// The thicknesses that are sampled across this range.
 pub fn Range.samples(self) -> List<Nm> {
   // They run from one end to the other, at most a quarter of a nanometer apart.
   claim result.first() == @low and result.last() == @high
