@@ -69,6 +69,9 @@ pub fn bounds(design: Recipe, ranges: [Range], wavelength: Int) -> Bounds {
 pub fn tested_percents(design: Recipe, ranges: [Range], wavelength: Int) -> List<F64> {
   require ranges.size == design.layers.size
 
+  // No sample is left out.
+  claim every percent in sampled_percents(design, ranges, wavelength) { includes(result, percent) }
+
   Bounds { least, most } = bounds(design, ranges, wavelength)
   sampled_percents(design, ranges, wavelength) + [least, most]
 }
