@@ -1,23 +1,29 @@
 # Notes
 
 ## Open questions about the spec
-- **May the original design be tried when a saved recipe is far off?** A run that's decided again is
-  searched near that recipe, like any other. So a badly wrong one can get lenses stripped that the
-  original design would have saved. We take the ticket's word that the search needn't look further.
+- **Should withdrawing the measurement that lifted advice to strip bring the advice back?** We take
+  it that it doesn't, since a withdrawal decides nothing. The run stays interrupted, and the next
+  `run` or `rescue` decides by the wider ranges. Nothing is deposited unless a rescue passes.
 
 ## Rules that must always hold
 1. A finished layer is never deposited again.
-2. A finished layer is never altered in the record, even when a run is decided again.
+2. A finished layer is never altered in the record, even when a run is decided again, or the layer
+   is measured, or its measurement is withdrawn.
 3. If the program calls a recipe good, the lenses end up in tolerance at every tested color,
    whatever their true thicknesses are within the journal's bounds.
 4. Nothing is deposited by a recipe that doesn't pass, or by a revised one before it's durable.
-5. What's really on the lenses is always within the bounds that the journal gives.
-6. Nothing is deposited on lenses that should be stripped, or by a journal that isn't theirs.
+5. What's really on the lenses is always within the ranges that the readings give. If the standing
+   measurements are true, it's within the narrowed ranges too, which are the journal's bounds.
+6. Nothing is deposited by a journal that isn't the lenses' own.
+7. After advice to strip, nothing is deposited until a measurement has narrowed a range, and a
+   rescue that passes is durable.
+8. A withdrawn measurement leaves no trace in any range.
 
 ## Other rules
 - The interrupted layer may be topped up. That moves its range of thickness, and doesn't narrow it.
 - A reading that wasn't saved is gone. The controller never asks the chamber for it.
-- The search keeps near the old recipe, and needn't look further than it does.
+- The search keeps near the old recipe. Before it advises stripping, it also starts from the
+  original design. It needn't look further than that.
 - A plan that the test can't show to hold is refused, but never just for its number of crashes. With
   one or two uncertain layers, the figures are within 0.01 points of the truth, unless a resonance
   is too narrow for a float, where rule 3 comes first. The same thicknesses get the same verdict on
@@ -42,11 +48,25 @@
   the later layers stay as they were. The search stops at the first plan that passes.
 - `run` and `rescue` judge the recipe that's in force again when they read a journal. If it doesn't
   pass and a layer is unfinished, they decide again as after a crash, but record an interruption
-  only if a reading was lost. `run` checks the chamber first. Until then `status` still says
-  "Ready", and marks the colors that are out of tolerance.
+  only if a reading was lost. `run` checks the chamber first. Until then `status` says "Held", and
+  marks the colors that are out of tolerance. A recipe that still passes is left alone.
 - If a complete run's recipe doesn't pass, they record nothing, say that the lenses may miss the
   tolerance, and exit with 1. `status` begins with the same line, and exits with 0.
-- A recommendation to strip is final. `status` shows the closest plan that was found.
+- Only a measurement that narrows a range lifts advice to strip. The run is then interrupted, and is
+  decided afresh. While the advice stands, `status` shows the closest plan that was found.
+- A measurement is of a finished layer or the first unfinished one, as it is at that time. It narrows
+  the layer's range to their overlap, which then moves with each reading and widens with each lost
+  one. One that narrows nothing is still recorded. Their numbers start at 1, and are never reused.
+- Every verdict and search goes by the narrowed ranges, as do "final nm" and the colors. "deposited
+  nm", and the lines that say a layer was interrupted or finished, go by the readings alone.
+- "measured nm" is shown while any measurement stands. Like "deposited nm", it allows for an
+  exposure that hasn't been read.
+- `measure` and `withdraw` need no chamber and decide nothing. They record a lost reading's
+  interruption first, end with the line that `status` would begin with, and exit with 0.
+- They record nothing and exit with 2 for a bad or negative number, LOW above HIGH, a layer that
+  hasn't been reached or doesn't exist, a measurement that shares no thickness with the narrowed
+  range, or withdrawing one that doesn't stand. A torn last line may still be set aside. They exit
+  with 3 if a controller has the run.
 - A torn last line of the journal is moved to a file `torn-line-N` beside it, or `torn-line-N-2` and
   so on if that's taken. Damage anywhere else stops every command on that run, and the file is left
   as it is. So does a bad end that's too long to be one line. `status` and `history` move nothing,
