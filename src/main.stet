@@ -71,7 +71,7 @@ fn read_recipe(file: cli.File) -> Recipe {
 }
 
 fn check_recipe(design: Recipe) -> Exit {
-  Stdout.write(report.spectrum(design, design.as_designed()))
+  Stdout.write(report.spectrum(design, design.as_designed()).text)
   if tolerance.is_met(design, design.as_designed()) { :ok } else { :out_of_tolerance }
 }
 

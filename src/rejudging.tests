@@ -39,6 +39,18 @@ test "a saved rescue that misses the tolerance is replaced, and only once" {
   })
 }
 
+test "a run whose recipe doesn't pass is held until it's decided again" {
+  with_saved("stuck", before => {
+    held = run_command("status run")
+    expect held.stdout.starts_with("Held in layer 1 of 6. No rescue has been decided yet.\n\n")
+    expect held.exit_code == 0 and held.stdout.contains("out of tolerance")
+    expect journal_text() == before
+
+    _ = run_command("rescue run")
+    expect run_command("status run").stdout.starts_with("Ready for layer 1 of 6, by revision 2.")
+  })
+}
+
 test "a saved rescue that has gone too far to replace ends in a recommendation to strip" {
   with_saved("hopeless", before => {
     expect run_command("rescue run") == CommandResult {

@@ -8,9 +8,13 @@ import ./run { Run }
 import ./thickness { Range }
 import ./tolerance
 
+// A table, and whether it marks any color as out of tolerance.
+pub data Figures { text: Text, may_miss: Bool }
+
 // What a coating reflects of each tested color, beside what it's allowed to.
-pub fn spectrum(design: Recipe, ranges: [Range]) -> Text {
+pub fn spectrum(design: Recipe, ranges: [Range]) -> Figures {
   var rows: List<List<Text>> = [["color", "reflects %", "allowed %"]]
+  var may_miss = false
   for band in design.tolerance {
     for wavelength in band.wavelengths() {
       percents = tolerance.tested_percents(design, ranges, wavelength)
@@ -20,12 +24,16 @@ pub fn spectrum(design: Recipe, ranges: [Range]) -> Text {
         "{band.min_percent} to {band.max_percent}",
       ]
 
-      if not percents.all(percent => band.allows(percent)) { row.push("out of tolerance") }
+      if not percents.all(percent => band.allows(percent)) {
+        row.push("out of tolerance")
+        may_miss = true
+      }
+
       rows.push(row)
     }
   }
 
-  unicode.format_table(rows, [:right, :right, :right])
+  Figures { text: unicode.format_table(rows, [:right, :right, :right]), may_miss }
 }
 
 fn describe_percents(percents: [F64]) -> Text {
@@ -36,15 +44,18 @@ fn describe_percents(percents: [F64]) -> Text {
 
 // Where a run stands, each layer's thickness, and what the finished lenses will reflect.
 pub fn status(run: Run, has_controller: Bool) -> Text {
-  may_miss = run.phase is :complete and not tolerance.is_met(run.design, run.outlook())
-  heading = "{headline(run, has_controller, may_miss)}\n\n"
-  match run.phase {
-    :ready | :complete => heading + prospects(run, run.remaining)
-    :condemned(closest) => heading + prospects(run, closest)
-    :exposing(_) if has_controller => heading + prospects(run, run.remaining)
+  figures = match run.phase {
+    :ready | :complete => prospects(run, run.remaining)
+    :condemned(closest) => prospects(run, closest)
+    :exposing(_) if has_controller => prospects(run, run.remaining)
     // The old recipe no longer says how the lenses will end up.
-    :exposing(_) | :interrupted(_) => heading + unicode.format_table(deposits(run), layer_columns)
+    :exposing(_) | :interrupted(_) => Figures {
+      text: unicode.format_table(deposits(run), layer_columns),
+      may_miss: false,
+    }
   }
+
+  "{headline(run, has_controller, figures.may_miss)}\n\n{figures.text}"
 }
 
 pub fn headline(run: Run, has_controller: Bool, may_miss: Bool) -> Text {
@@ -55,6 +66,7 @@ pub fn headline(run: Run, has_controller: Bool, may_miss: Bool) -> Text {
     :complete => "Complete, by {following}."
     :condemned(_) => "Strip the lenses. Even the closest plan that was found misses the tolerance."
     :ready | :exposing(_) if has_controller => "Running {place}, by {following}."
+    :ready if may_miss => "Held in {place}. No rescue has been decided yet."
     :ready => "Ready for {place}, by {following}."
     :exposing(_) | :interrupted(_) => "Interrupted in {place}. No rescue has been decided yet."
   }
@@ -79,13 +91,14 @@ fn deposits(run: Run) -> List<List<Text>> {
   rows
 }
 
-fn prospects(run: Run, plan: events.Plan) -> Text {
+fn prospects(run: Run, plan: events.Plan) -> Figures {
   outlook = run.outlook_with(plan)
   var rows = deposits(run)
   rows[0].push("final nm")
   for at, range in outlook { rows[at + 1].push(range.describe()) }
 
-  "{unicode.format_table(rows, layer_columns)}\n{spectrum(run.design, outlook)}"
+  colors = spectrum(run.design, outlook)
+  Figures { ..colors, text: "{unicode.format_table(rows, layer_columns)}\n{colors.text}" }
 }
 
 // Every event of a run, a line for each.

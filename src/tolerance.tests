@@ -118,7 +118,7 @@ test "three wide ranges fail if one combination of their ends does" {
   expect tested_percents(design, ranges, 531).any(percent => percent.to_fixed(4) == "21.8027")
 
   // The sweeps from that corner find the brightest coating that's anywhere in the ranges.
-  expect report.spectrum(design, ranges).lines()[1].contains(" to 21.8392 ")
+  expect report.spectrum(design, ranges).text.lines()[1].contains(" to 21.8392 ")
   design.tolerance[0].max_percent = 21.84
   expect is_met(design, ranges)
 }
