@@ -49,10 +49,10 @@ chamber keeps a *stamp* of its last exposure, which is that line's checksum, so 
 tell its own lenses.
 
 A search then adjusts the rest of that layer and the later ones, until the coating is in tolerance
-at every combination of thicknesses in that range and in any that earlier crashes left. It keeps
-near the old recipe, so it can miss a rescue that amounts to a new design. With 101 layers and 202
-colors, a rescue takes about a second after a dozen crashes, and 9 s after a crash in every layer.
-Giving up after one crash takes about six.
+at every combination of thicknesses in that range and in any that earlier crashes left. It looks
+near the old recipe and then near the original design, so it can miss a rescue that amounts to a new
+design. With 101 layers and 202 colors, a rescue takes about a second after a dozen crashes, and 9 s
+after a crash in every layer. Giving up after one crash takes about six.
 
 ## How cautious the test is
 For each color, the test works out two bounds, and `status` shows them. It follows an outline of all

@@ -51,6 +51,18 @@ test "a run whose recipe doesn't pass is held until it's decided again" {
   })
 }
 
+test "a saved rescue that's far off is replaced by way of the original design" {
+  with_saved("far", _ => {
+    expect run_command("rescue run") == CommandResult {
+      stdout: """
+        rescued by revision 2: still to deposit [13.535, 39.100, 49.100, 21.100, 35.500, 104.700] nm
+        Ready for layer 1 of 6, by revision 2.
+
+        """,
+    }
+  })
+}
+
 test "a saved rescue that has gone too far to replace ends in a recommendation to strip" {
   with_saved("hopeless", before => {
     expect run_command("rescue run") == CommandResult {

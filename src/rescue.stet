@@ -14,7 +14,7 @@ const margins = [0.1, 0.02, 0.004, 0.0005]
 const steps_per_margin = 60
 const longest_step_nm = 20.0
 
-// If the old plan leads nowhere, the search starts again from ones that stray further and further.
+// If a plan leads nowhere, the search starts again from ones that stray further and further.
 const restarts = 8
 const stray_nm_per_restart = 5.0
 
@@ -27,22 +27,13 @@ pub fn decide(run: Run) -> Event {
   claim if result is :strip(advice) { not is_acceptable(run, advice.closest) }
 
   var search = Search { run, closest: Attempt.of(run, centered_plan(run), margins[0], []) }
-  var rng = random.new(1)
-  for restart in 0..=restarts {
-    stray = stray_nm_per_restart * F64(restart)
-    start = centered_plan(run).map(nm => nearest_amount(F64(nm) + stray * rng.normal()))
-    if search.refine(start) is some(remaining) {
-      return :rescue(Rescue { revision: run.revision + 1, remaining })
-    }
+  var found = search.around(centered_plan(run))
+  if found is none and designed_plan(run) != centered_plan(run) {
+    found = search.around(designed_plan(run))
   }
 
-  // An obstacle's gap is only an estimate, so the closest plan may be better than it looked.
-  closest = search.closest.plan
-  if is_acceptable(run, closest) {
-    :rescue(Rescue { revision: run.revision + 1, remaining: closest })
-  } else {
-    :strip(Recommendation { closest })
-  }
+  remaining = found else return :strip(Recommendation { closest: search.closest.plan })
+  :rescue(Rescue { revision: run.revision + 1, remaining })
 }
 
 fn is_acceptable(run: Run, plan: Plan) -> Bool {
@@ -56,12 +47,39 @@ fn centered_plan(run: Run) -> Plan {
   plan
 }
 
+// The original design, less the middle of what the current layer has already.
+fn designed_plan(run: Run) -> Plan {
+  var plan: Plan = run.design.layers[run.finished.size..].map(layer => layer.nm)
+  plan[0] = max(plan[0] - (run.current.low + run.current.high).div(2, :down), 0)
+  plan
+}
+
 // A step can't take material away, so it stops at an empty layer.
 fn nearest_amount(nanometers: F64) -> Amount {
   Nm.units((nanometers * 1000.0).round().to_int_clamped(0, thickest.units))
 }
 
 type Search { run: read Run, closest: Attempt }
+
+// Looks for an acceptable plan near this one.
+fn Search.around(edit self, center: Plan) -> Plan? {
+  claim identical(@run, old @run)
+  claim if result is some(plan) {
+    is_acceptable(@run, plan)
+  } else {
+    not is_acceptable(@run, @closest.plan)
+  }
+
+  var rng = random.new(1)
+  for restart in 0..=restarts {
+    stray = stray_nm_per_restart * F64(restart)
+    start = center.map(nm => nearest_amount(F64(nm) + stray * rng.normal()))
+    if @refine(start) is some(plan) { return plan }
+  }
+
+  // An obstacle's gap is only an estimate, so the closest plan may be better than it looked.
+  if is_acceptable(@run, @closest.plan) { @closest.plan } else { none }
+}
 
 // Improves a plan until it's acceptable, and no further, so that it stays near where it began.
 fn Search.refine(edit self, start: Plan) -> Plan? {

@@ -87,6 +87,18 @@ test "whatever is interrupted, a rescue holds at the ends of the doubt and betwe
   }
 }
 
+test "no saved recipe gets lenses stripped that the original design would have saved" (
+  layer: LayerNumber,
+  seconds: Lost,
+  saved: [u8; 6],
+) {
+  var run = samples.interrupted(samples.antireflection(), layer, seconds)
+  by_design = rescue_of(run)
+  remaining = saved[layer - 1..].map(nm => Amount(nm))
+  samples.apply(edit run, :rescue(Rescue { revision: 1, remaining }))
+  expect by_design is none or rescue_of(run) is not none
+}
+
 test "a lens that would reflect too little is rescued by the later layers" {
   var design = samples.of_indexes(1.52, [2.35, 1.46, 2.35, 1.46, 2.35])
   for edit layer in design.layers {
