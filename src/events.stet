@@ -4,13 +4,14 @@ import ./exposure { Exposure }
 import ./thickness { Amount, Range }
 
 pub type Event =
-  | exposure(Exposure)     // The chamber may deposit, from now on.
-  | reading(Reading)       // That exposure is over, and was measured.
-  | finished(Layer)        // The layer will get no more material.
-  | paused                 // The controller was told to stop, and did so between exposures.
-  | interrupted(Layer)     // An exposure's reading was lost, so the layer is only bounded.
-  | rescue(Rescue)         // This recipe replaces the old one, for what's still to come.
-  | strip(Recommendation)  // No rescue was found.
+  | exposure(Exposure)        // The chamber may deposit, from now on.
+  | reading(Reading)          // That exposure is over, and was measured.
+  | finished(Layer)           // The layer will get no more material.
+  | paused                    // The controller was told to stop, and did so between exposures.
+  | interrupted(Layer)        // An exposure's reading was lost, so the layer is only bounded.
+  | rescue(Rescue)            // This recipe replaces the old one, for what's still to come.
+  | strip(Recommendation)     // No rescue was found.
+  | measurement(Measurement)  // A layer is now within this range, by the shop's own instrument.
 
 pub data Reading { step: Int, growth: Amount }
 pub data Layer { layer: Int, thickness: Range }
@@ -20,5 +21,6 @@ pub type Plan = List<Amount>
 
 pub data Rescue { revision: Int, remaining: Plan }
 pub data Recommendation { closest: Plan }
+pub data Measurement { number: Int, layer: Int, thickness: Range }
 
 pub Reading is Json

@@ -5,7 +5,7 @@ import json { Json }
 import ./events { Event, Reading, Rescue }
 import ./recipe { Recipe }
 import ./run { Run }
-import ./thickness { thickest }
+import ./thickness { Nm, Range, thickest }
 import ./tolerance
 
 pub type RunId = Text where it.size == 32 and it.bytes.all(byte => byte is '0'..='9' | 'a'..='f')
@@ -127,14 +127,13 @@ pub fn replay(bytes: [u8]) -> History {
   while history.read_line(bytes) {}
 
   rest = bytes[history.size..]
-  is_too_long =
-    not rest.is_empty() and longest_next_line(history.run) is some(longest) and rest.size > longest
+  is_too_long = not rest.is_empty() and rest.size > longest_next_line(history.run)
   if is_too_long or is_over_a_line(history.checksum, rest) { fail history.damage_at_next_line() }
   history
 }
 
-// The most that a crash could have left of the next line, or none if the run has ended.
-fn longest_next_line(run: Run) -> Size? {
+// The most that a crash could have left of the next line.
+fn longest_next_line(run: Run) -> Size {
   // A pause is shorter than any of these, and a recommendation to strip is shorter than a rescue.
   rescue: Event =
     :rescue(Rescue { revision: run.revision + 1, remaining: run.remaining.map(_ => thickest) })
@@ -153,8 +152,17 @@ fn longest_next_line(run: Run) -> Size? {
     longest.push(rescue)
   }
 
+  // A measurement can't start above its layer's range, but it may end anywhere.
+  if run.phase is not :exposing(_) {
+    for layer in 1..=run.layer_number() {
+      thickness = Range { low: run.deposited(layer).high, high: Nm.units(Int.max_value()) }
+      longest.push(:measurement(run.next_measurement(layer, thickness)))
+    }
+  }
+
   at = Moment.epoch() + 1us  // A time is longest when it has microseconds.
   longest.map(event => Entry { at, event }.line(0).text.size).max()
+    else panic("some event can always come next")
 }
 
 // Each entry's line has this once. A name can't, since its quotes are escaped.

@@ -182,3 +182,43 @@ test "a long rescue with no interruption before it can be torn, but only where o
   design.tolerance[0].min_percent = 99.0
   expect replay(samples.journal_lines(design, [rescue]).join("").trim_end()).entries.is_empty()
 }
+
+// Whether the run was interrupted, is ready, should be stripped or is complete, it can be measured.
+fn stopped_stories() -> List<List<Event>> {
+  plan: events.Plan = [0, 0, 0, 0, 0, 0]
+  var complete = story()[..2] + [Event.rescue(Rescue { revision: 1, remaining: plan })]
+  for _ in plan {
+    run = (replay(lines_of(complete).join("")) catch _ { panic("it's in order") }).run
+    complete.push(:finished(run.bounded_layer()))
+  }
+
+  strip: Event = :strip(events.Recommendation { closest: plan })
+  [copy story()[..2], story(), story()[..2] + [strip], complete]
+}
+
+test "a measurement's line can be torn, however high it ends" {
+  told = each(stopped_stories())
+  past = replay(lines_of(told).join(""))
+  thickness = Range { low: 0.5, high: Nm.units(Int.max_value()) }
+  event: Event = :measurement(past.run.next_measurement(1, thickness))
+  line = Entry { at: Moment.epoch() + 1us, event }.line(past.checksum).text
+  expect replay(lines_of(told).join("") + line).entries.last()?.event == event
+  expect replay(concat([lines_of(told).join(""), List.filled(line.size, u8(0))])) == past
+}
+
+test "zeros over two measurements are damage, even after a run has ended" {
+  var told = each(stopped_stories())
+  whole = lines_of(told).join("").size
+  for number in 1..=2 {
+    told.push(:measurement(events.Measurement {
+      number,
+      layer: 1,
+      thickness: Range { low: 0, high: 9 },
+    }))
+  }
+
+  var bytes = copy lines_of(told).join("").bytes
+  for edit byte in bytes[whole..] { byte = 0 }
+
+  expect replay(bytes) fails damage and damage.line_number == told.size
+}

@@ -116,8 +116,7 @@ pub fn Journal.open(folder: Path) -> Journal {
 
   // A checksum doesn't say who wrote a line, or how that program judged it.
   outlook = run.outlook()
-  is_in_force = run.phase is :ready | :exposing(_) | :complete
-  is_fit = is_in_force and tolerance.is_met(run.design, outlook)
+  is_fit = has_fit_recipe(run)
 
   if size < bytes.size {
     name = set_aside(folder, entries.size + 2, bytes[size..])
@@ -137,6 +136,10 @@ pub fn Journal.open(folder: Path) -> Journal {
     log: io.open_appender(file_in(folder)),
     lock,
   }
+}
+
+fn has_fit_recipe(run: Run) -> Bool {
+  run.phase is :ready | :exposing(_) | :complete and tolerance.is_met(run.design, run.outlook())
 }
 
 // Saves a torn line in a new file, and returns its name. The same line may have been torn before.
@@ -215,5 +218,9 @@ pub fn Journal.record(edit self, event: Event) {
   @log.sync()
   if event is :exposure(_) { @stamps.push(line.checksum) }
   if event is :rescue(_) { (@is_fit, @judged) = (true, proof_only(next.outlook())) }
+  if event is :measurement(_) {
+    (@is_fit, @judged) = (has_fit_recipe(next), proof_only(next.outlook()))
+  }
+
   (@run, @checksum) = (next, line.checksum)
 }

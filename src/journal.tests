@@ -114,3 +114,18 @@ test "a second tear at the same line is kept beside the first" {
   expect io.read_text("run/torn-line-2") == "first"
   expect io.read_text("run/torn-line-2-2") == "second"
 }
+
+test "the recipe that's in force is judged again by each measurement" {
+  create_example()
+  var run = Run.new(samples.antireflection())
+  exposure: Event = :exposure(run.next_exposure(30))
+  samples.apply(edit run, exposure)
+  rescue: Event = :rescue(Rescue { revision: 1, remaining: run.remaining })
+  told = [exposure, :interrupted(run.bounded_layer()), rescue]
+  io.save("run/journal", samples.journal_lines(run.design, told).join(""))
+
+  var journal = Journal.open("run")
+  expect not journal.is_fit
+  journal.record(:measurement(journal.run.next_measurement(1, Range.exactly(0))))
+  expect journal.is_fit and read("run").history.run == journal.run
+}

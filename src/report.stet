@@ -121,6 +121,8 @@ pub fn describe(event: Event) -> Text {
     :rescue(rescue) =>
       "rescued by revision {rescue.revision}: still to deposit {rescue.remaining} nm"
     :strip(_) => "no rescue was found: strip the lenses"
+    :measurement(taken) =>
+      "measurement {taken.number}: layer {taken.layer} measured at {taken.thickness.describe()} nm"
   }
 }
 

@@ -50,7 +50,8 @@ fn centered_plan(run: Run) -> Plan {
 // The original design, less the middle of what the current layer has already.
 fn designed_plan(run: Run) -> Plan {
   var plan: Plan = run.design.layers[run.finished.size..].map(layer => layer.nm)
-  plan[0] = max(plan[0] - (run.current.low + run.current.high).div(2, :down), 0)
+  known = run.narrowed(run.layer_number())
+  plan[0] = max(plan[0] - (known.low + known.high).div(2, :down), 0)
   plan
 }
 

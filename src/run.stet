@@ -1,7 +1,8 @@
 // What's known about one batch of lenses. Events are the only way to change it, whether they're new
 // or are replayed from the journal.
-import ./events { Event, Layer, Plan }
+import ./events { Event, Layer, Measurement, Plan }
 import ./exposure { Exposure }
+import ./narrowing { Cut, Standing }
 import ./recipe { Recipe, Seconds }
 import ./thickness { Amount, Nm, Range }
 
@@ -12,6 +13,7 @@ pub type Phase =
   | condemned(closest: Plan)  // The lenses should be stripped.
   | complete
 
+// `finished` and `current` go by the readings alone, and no measurement changes them.
 pub type Run {
   pub readonly design: Recipe,
   pub readonly finished: List<Range> = [],
@@ -21,6 +23,8 @@ pub type Run {
   pub readonly revision: Int = 0,
   pub readonly last_step: Int = 0,
   pub readonly last_step_read: Int = 0,
+  pub readonly standing: List<Standing> = [],
+  pub readonly last_measurement: Int = 0,
 }
   claim @finished.size + @remaining.size == @design.layers.size
   claim (@phase is :complete) == @remaining.is_empty()
@@ -35,6 +39,12 @@ pub type Run {
 
 // The event doesn't follow from those before it.
 pub data OutOfOrder {}
+
+// Why a measurement can't be recorded.
+pub type Objection =
+  | no_such_layer(Int)
+  | not_reached(Int)
+  | contradicts(Layer)  // It shares no thickness with this narrowed range.
 
 pub fn Run.new(take design: Recipe) -> Run {
   claim result.outlook() == result.design.as_designed()
@@ -64,6 +74,26 @@ pub fn Run.bounded_layer(self) -> Layer {
   }
 }
 
+// What a layer that has been reached has on it now, by the readings alone.
+pub fn Run.deposited(self, layer: Int) -> Range {
+  require 1 <= layer <= @finished.size + 1
+
+  if layer <= @finished.size { @finished[layer - 1] } else { @bounded_layer().thickness }
+}
+
+// The same, by the standing measurements too.
+pub fn Run.narrowed(self, layer: Int) -> Range {
+  require 1 <= layer <= @finished.size + 1
+
+  @cut(layer).narrow(@deposited(layer))
+}
+
+pub fn Run.cut(self, layer: Int) -> Cut { narrowing.deepest_cut(@standing, layer) }
+
+pub fn Run.next_measurement(self, layer: Int, thickness: Range) -> Measurement {
+  Measurement { number: @last_measurement + 1, layer, thickness }
+}
+
 pub fn Run.next_exposure(self, seconds: Seconds) -> Exposure {
   require @phase is :ready
 
@@ -86,27 +116,36 @@ pub fn Run.outlook(self) -> List<Range> {
 }
 
 // Whether the run will end with these thicknesses, if the recipe that's in force is followed.
-pub spec fn Run.ends_at(self, ranges: [Range]) -> Bool {
-  ranges.size == @design.layers.size
-    and ranges[..@finished.size] == @finished
-    and every at, nm in @remaining {
-      ranges[@finished.size + at].low == nm + if at == 0 { @current.low } else { 0 }
-        and ranges[@finished.size + at].high == nm + if at == 0 { @current.high } else { 0 }
+pub spec fn Run.ends_at(self, ranges: [Range]) -> Bool { @would_end_at(@remaining, ranges) }
+
+// Each layer has what the readings give and what the plan adds, less what measurements rule out.
+pub spec fn Run.would_end_at(self, plan: [Amount], ranges: [Range]) -> Bool {
+  ranges.size == @design.layers.size == @finished.size + plan.size and every at, range in ranges {
+    cut = @cut(at + 1)
+    if at < @finished.size {
+      range.low == @finished[at].low + cut.low and range.high == @finished[at].high - cut.high
+    } else if at == @finished.size {
+      range.low == @current.low + plan[0] + cut.low
+        and range.high == @current.high + plan[0] - cut.high
+    } else {
+      range.low == plan[at - @finished.size] and range.high == range.low
     }
+  }
 }
 
 pub fn Run.outlook_with(self, plan: [Amount]) -> List<Range> {
   require plan.size == @remaining.size
 
-  claim result.size == @design.layers.size
-  claim result[..@finished.size] == @finished
-  claim every at, nm in plan {
-    result[@finished.size + at].low == nm + if at == 0 { @current.low } else { 0 }
-      and result[@finished.size + at].high == nm + if at == 0 { @current.high } else { 0 }
-  }
+  claim @would_end_at(plan, result)
 
-  @finished + List.filled_by(plan.size, at => {
-    if at == 0 { @current.plus(plan[0]) } else { Range.exactly(plan[at]) }
+  List.filled_by(@design.layers.size, at => {
+    if at < @finished.size {
+      @cut(at + 1).narrow(@finished[at])
+    } else if at == @finished.size {
+      @cut(at + 1).narrow(@current).plus(plan[0])
+    } else {
+      Range.exactly(plan[at - @finished.size])
+    }
   })
 }
 
@@ -141,6 +180,15 @@ spec fn could_become(was: [Nm], now: [Nm], phase: Phase, event: Event) -> Bool {
   }
 }
 
+// It counts an exposure that hasn't been read, so an interruption doesn't change the answer.
+pub fn Run.objection_to(self, event: Event) -> Objection? {
+  :measurement(Measurement { layer, thickness, .. }) = event else return none
+  if layer < 1 or layer > @design.layers.size { return :no_such_layer(layer) }
+  if layer > @layer_number() { return :not_reached(layer) }
+  known = @narrowed(layer)
+  if known.overlaps(thickness) { none } else { :contradicts(Layer { layer, thickness: known }) }
+}
+
 // Whether the event may come next.
 pub fn Run.allows(self, event: Event) -> Bool {
   match event {
@@ -157,7 +205,14 @@ pub fn Run.allows(self, event: Event) -> Bool {
       and rescue.revision == @revision + 1
       and rescue.remaining.size == @remaining.size
     :strip(advice) => @phase is :interrupted(_) | :ready and advice.closest.size == @remaining.size
+    :measurement(taken) => @phase is not :exposing(_)
+      and taken.number == @last_measurement + 1
+      and @objection_to(event) is none
   }
+}
+
+spec fn moves_outlook(event: Event) -> Bool {
+  event is :interrupted(_) | :rescue(_) | :measurement(_)
 }
 
 pub fn Run.apply(edit self, event: Event) {
@@ -205,24 +260,29 @@ pub fn Run.apply(edit self, event: Event) {
   // A lost reading stops all deposition until a rescue, and a strip stops it for good.
   claim if succeeds and old @phase is :exposing(_) { event is :reading(_) | :interrupted(_) }
   claim if succeeds and event is :interrupted(_) { @phase is :interrupted(_) }
-  claim if succeeds and old @phase is :interrupted(_) { event is :rescue(_) | :strip(_) }
+  claim if succeeds and old @phase is :interrupted(_) {
+    event is :rescue(_) | :strip(_) or (event is :measurement(_) and @phase == old @phase)
+  }
+
   claim if succeeds and event is :strip(_) { @phase is :condemned(_) }
-  claim if old @phase is :condemned(_) | :complete { fails }
+  claim if succeeds and old @phase is :condemned(_) | :complete {
+    event is :measurement(_) and @phase == old @phase
+  }
 
   // The bound covers an exposure that deposited nothing, or all that it could.
   claim if succeeds and event is :interrupted(_) and old @phase is :exposing(open) {
     @current.low == old @current.low and @current.high == old @current.high + open.most_growth()
   }
 
-  // Unless it's interrupted again, a run ends at just the thicknesses that its rescue was tested
-  // on.
+  // Unless it's interrupted again or measured, a run ends at just the thicknesses that its rescue
+  // was tested on.
   claim if succeeds and event is :rescue(rescue) {
     @outlook() == (old self).outlook_with(rescue.remaining)
   }
 
-  claim if event is not :interrupted(_) | :rescue(_) { @outlook() == (old self).outlook() }
+  claim if not moves_outlook(event) { @outlook() == (old self).outlook() }
   claim every ranges: List<Range> {
-    if event is not :interrupted(_) | :rescue(_) and (old self).ends_at(ranges) { @ends_at(ranges) }
+    if not moves_outlook(event) and (old self).ends_at(ranges) { @ends_at(ranges) }
   }
 
   if not @allows(event) { fail OutOfOrder {} }
@@ -246,6 +306,10 @@ pub fn Run.apply(edit self, event: Event) {
     }
     :rescue(rescue) => (@phase, @revision, @remaining) = (:ready, rescue.revision, rescue.remaining)
     :strip(advice) => @phase = :condemned(advice.closest)
+    :measurement(Measurement { number, layer, thickness }) => {
+      @standing.push(Standing { number, layer, cut: Cut.of(@deposited(layer), thickness) })
+      @last_measurement = number
+    }
   }
 }
 

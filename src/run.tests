@@ -1,5 +1,5 @@
 import ./events { Reading, Recommendation, Rescue }
-import ./samples
+import ./samples { measure }
 
 fn expose(edit run: Run, seconds: Seconds) { run.apply(:exposure(run.next_exposure(seconds))) }
 
@@ -87,4 +87,59 @@ test "the true thicknesses stay within the bounds" (steps: List<(u8, Bool)>) {
       if at < 6 { expect range.low <= truth[at] <= range.high }
     }
   }
+}
+
+// The example, with its second layer interrupted at 20 to 22 nm.
+fn in_doubt() -> Run {
+  var run = partway()
+  expose(edit run, 60)
+  read(edit run, 12)
+  run.apply(:rescue(Rescue { revision: 1, remaining: [2, 50, 20, 35, 105] }))
+  samples.interrupt(edit run, 60)
+  run
+}
+
+fn resume(edit run: Run) {
+  run.apply(:rescue(Rescue { revision: run.revision + 1, remaining: [9, 50, 20, 35, 105] }))
+}
+
+test "a measured range moves with each reading, and widens with each lost one" {
+  var run = in_doubt()
+  measure(edit run, 2, 21.5, 23)
+  expect run.narrowed(2) == Range { low: 21.5, high: 22 }
+  resume(edit run)
+  expose(edit run, 60)
+  read(edit run, 5)
+  expect run.narrowed(2) == Range { low: 26.5, high: 27 }
+  expect run.outlook()[1] == Range { low: 30.5, high: 31 }
+  expose(edit run, 1)
+  expect run.narrowed(2) == Range { low: 26.5, high: 27.88 }
+  expect run.deposited(2) == Range { low: 25, high: 27.88 }
+}
+
+test "a measurement has to share a thickness with a layer that has been reached" {
+  var run = in_doubt()
+  measure(edit run, 2, 21, 21.5)
+  known = Layer { layer: 2, thickness: Range { low: 21, high: 21.5 } }
+  (layer, nm, objection): (Int, Nm, Objection?) = each(
+    (2, 21, none),
+    (2, 21.5, none),
+    (1, 13.7, none),
+    (2, 20.999, :contradicts(known)),
+    (2, 21.501, :contradicts(known)),
+    (3, 0, :not_reached(3)),
+    (0, 0, :no_such_layer(0)),
+    (7, 0, :no_such_layer(7)),
+  )
+
+  event: Event = :measurement(run.next_measurement(layer, Range.exactly(nm)))
+  expect run.objection_to(event) == objection and run.allows(event) == (objection is none)
+}
+
+test "a measurement is out of order with the wrong number, or during an exposure" {
+  var run = partway()
+  next = run.next_measurement(1, Range.exactly(13.7))
+  expect not run.allows(:measurement(Measurement { ..next, number: each(0, 2) }))
+  expose(edit run, 1)
+  expect not run.allows(:measurement(next))
 }

@@ -67,6 +67,10 @@ pub fn interrupt(edit run: Run, seconds: recipe.Seconds) {
   apply(edit run, :interrupted(run.bounded_layer()))
 }
 
+pub fn measure(edit run: Run, layer: Int, low: Nm, high: Nm) {
+  apply(edit run, :measurement(run.next_measurement(layer, Range { low, high })))
+}
+
 // The lines of a journal with the right checksums, whatever it says.
 pub fn journal_lines(design: Recipe, told: [Event]) -> List<Text> {
   var line = header(design).line()

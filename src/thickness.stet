@@ -15,6 +15,9 @@ pub fn Range.plus(self, nm: Amount) -> Range { Range { low: @low + nm, high: @hi
 
 pub fn Range.is_exact(self) -> Bool { @low == @high }
 
+// Ranges that only touch at one end count too.
+pub fn Range.overlaps(self, other: Range) -> Bool { @low <= other.high and other.low <= @high }
+
 pub fn Range.middle(self) -> F64 { (F64(@low) + F64(@high)) / 2.0 }
 
 const sample_spacing: Nm = 0.25
