@@ -84,10 +84,30 @@ pub fn recover(edit log: Journal) {
 
   claim if old log.run.phase is :ready and old log.is_fit { Journal.record never called }
 
-  if log.run.phase is :exposing(_) { announce(edit log, :interrupted(log.run.bounded_layer())) }
+  bound_lost_reading(edit log)
   if log.run.phase is :interrupted(_) or (log.run.phase is :ready and not log.is_fit) {
     announce(edit log, rescue.decide(log.run))
   }
+}
+
+// Records what the shop knows of a layer, and leaves any decision to `recover`.
+pub fn amend(edit log: Journal, event: Event) {
+  require event is :measurement(_)
+
+  // If it's refused, nothing is recorded. Otherwise only an interruption comes with it.
+  claim if (old log.run).objection_to(event) is not none { fails and Journal.record never called }
+  claim before Journal.record(_, recorded) { recorded == event or recorded is :interrupted(_) }
+  claim if succeeds {
+    last Journal.record(_, recorded) returned _ and recorded == event
+  }
+
+  if log.run.objection_to(event) is some(objection) { fail objection }
+  bound_lost_reading(edit log)
+  announce(edit log, event)
+}
+
+fn bound_lost_reading(edit log: Journal) {
+  if log.run.phase is :exposing(_) { announce(edit log, :interrupted(log.run.bounded_layer())) }
 }
 
 fn deposit_layer(edit log: Journal, edit connection: Link, signals: SignalQueue) -> SignalKind? {

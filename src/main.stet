@@ -12,6 +12,8 @@ import ./journal { Journal }
 import ./link { Link }
 import ./recipe { Recipe }
 import ./report
+import ./run { Objection }
+import ./thickness { Nm, Range }
 import ./tolerance
 
 // The chamber is only ever asked for an exposure that the journal has just accepted and synced.
@@ -35,14 +37,18 @@ claim never uses files except [
 
 // Coats lenses in a simulated chamber, and rescues a run that was interrupted.
 type Command =
-  | check(recipe: cli.File)  // show what a recipe reflects
+  | check(recipe: cli.File)               // show what a recipe reflects
   | new(run: cli.File, recipe: cli.File)  // start a journal in the folder RUN
-  | run(run: cli.File, Connection)  // deposit a run's layers, after a rescue if it needs one
-  | rescue(run: cli.File)  // decide what to do after a crash, but deposit nothing
+  | run(run: cli.File, Connection)        // deposit a run's layers, after a rescue if it needs one
+  | rescue(run: cli.File)                 // decide what to do after a crash, but deposit nothing
+  // say how thick a layer is now, in nm
+  | measure(run: cli.File, layer: Int, low: Measured, high: Measured)
   | status(run: cli.File)  // show a run's layers, its recipe and what it will reflect
   | history(run: cli.File)  // list all that has happened in a run
   | chamber(chamber: cli.File, Simulation)  // simulate a chamber, with its lenses in a folder
   | inspect(chamber: cli.File)  // show what's really on a simulated chamber's lenses
+
+type Measured = Nm where it >= 0, "can't be negative"
 
 data Connection {
   chamber: cli.File,  // the chamber's folder
@@ -59,7 +65,7 @@ Simulation is cli.Cli
 table Exit         | code: u8 {
   ok               | 0
   out_of_tolerance | 1
-  bad_recipe       | 2
+  bad_input        | 2
   fault            | 3
 }
 
@@ -105,8 +111,20 @@ fn decide_rescue(folder: Path) -> Exit {
   conclude(log)
 }
 
-fn conclude(log: Journal) -> Exit {
+fn measure_layer(folder: Path, layer: Int, low: Measured, high: Measured) -> Exit {
+  if low > high { return complain(:bad_input, "LOW is above HIGH") }
+  var log = Journal.open(folder)
+  controller.amend(edit log, :measurement(log.run.next_measurement(layer, Range { low, high })))
+  print_headline(log)
+  :ok
+}
+
+fn print_headline(log: Journal) {
   Console.print(report.headline(log.run, has_controller: false, may_miss: not log.is_fit))
+}
+
+fn conclude(log: Journal) -> Exit {
+  print_headline(log)
   if log.run.phase is :condemned(_) or not log.is_fit { :out_of_tolerance } else { :ok }
 }
 
@@ -132,6 +150,7 @@ fn perform(command: Command) -> Exit {
     :new(folder, file) => create_run(folder.path(), read_recipe(file))
     :run(folder, connection) => coat_lenses(folder.path(), connection.chamber.path())
     :rescue(folder) => decide_rescue(folder.path())
+    :measure(folder, layer, low, high) => measure_layer(folder.path(), layer, low, high)
     :status(folder) => show_status(folder.path())
     :history(folder) => print(report.timeline(journal.read(folder.path()).history))
     :chamber(folder, simulation) => simulate_chamber(folder.path(), simulation.speed)
@@ -148,7 +167,8 @@ fn main() -> u8 {
   command = cli.read<Command>("coat") catch e { return cli.report(e) }
   exit = perform(command) catch e {
     match e {
-      BadRecipe(bad) => complain(:bad_recipe, bad.reason)
+      BadRecipe(bad) => complain(:bad_input, bad.reason)
+      Objection(objection) => complain(:bad_input, report.explain(objection))
       io.Error(cause) => complain(:fault, "{cause}")
       error.Error(cause) => complain(:fault, "{cause}")
       journal.Refusal(refusal) => complain(:fault, refusal.message)

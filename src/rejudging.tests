@@ -1,30 +1,21 @@
 // These tests give the real commands a journal whose recipe was saved by a build with a weaker
 // test.
 import json
-import server/scenarios { CommandResult, read_file, run_command, start_command, write_file }
+import server/scenarios { CommandResult, run_command, start_command, write_file }
 import ./events { Event, Plan, Reading, Rescue }
 import ./lenses { Coat, Lenses }
 import ./main
 import ./run { Run }
 import ./samples
-import ./shop { check_lenses_are_good, check_rules, saved_history, true_lenses, with_run }
+import ./shop {
+  check_lenses_are_good, check_rules, journal_text, saved_history, true_lenses, with_run,
+  with_saved,
+}
 import ./textbook
 import ./thickness { Nm }
 import ./tolerance
 
 with scenarios
-
-const saved_journals = embed "journals/"
-
-// The scene has that journal in the folder run/, and is given its text.
-fn with_saved(name: Str, scene: fn(Str)) {
-  (_, bytes) = saved_journals.first_where(file => file.0 == name) else panic("it's in journals/")
-  scenarios.run(main.main, autostart: false, files: [("run/journal", bytes)], () => {
-    scene(journal_text())
-  })
-}
-
-fn journal_text() -> Text { read_file("run/journal") else panic("there's a journal") }
 
 test "a saved rescue that misses the tolerance is replaced, and only once" {
   with_saved("stuck", before => {

@@ -4,7 +4,7 @@ import ./events { Event }
 import ./history { History }
 import ./lenses { Lenses }
 import ./recipe { Recipe }
-import ./run { Run }
+import ./run { Objection, Run }
 import ./thickness { Range }
 import ./tolerance
 
@@ -72,20 +72,20 @@ pub fn headline(run: Run, has_controller: Bool, may_miss: Bool) -> Text {
   }
 }
 
-const layer_columns: List<unicode.Align> = [:right, :left, :right, :right, :right]
+const layer_columns: List<unicode.Align> = [:right, :left, :right, :right, :right, :right]
 
 fn deposits(run: Run) -> List<List<Text>> {
   var rows: List<List<Text>> = [["layer", "material", "designed nm", "deposited nm"]]
   for at, layer in run.design.layers {
-    deposited: Text = if at < run.finished.size {
-      run.finished[at].describe()
-    } else if at == run.finished.size {
-      run.bounded_layer().thickness.describe()
-    } else {
-      "-"
-    }
-
+    deposited: Text = if at <= run.finished.size { run.deposited(at + 1).describe() } else { "-" }
     rows.push(["{at + 1}", layer.material, "{layer.nm}", deposited])
+  }
+
+  if run.standing.is_empty() { return rows }
+  rows[0].push("measured nm")
+  for layer in 1..rows.size {
+    is_measured = run.standing.any(measurement => measurement.layer == layer)
+    rows[layer].push(if is_measured { run.narrowed(layer).describe() } else { "-" })
   }
 
   rows
@@ -123,6 +123,15 @@ pub fn describe(event: Event) -> Text {
     :strip(_) => "no rescue was found: strip the lenses"
     :measurement(taken) =>
       "measurement {taken.number}: layer {taken.layer} measured at {taken.thickness.describe()} nm"
+  }
+}
+
+pub fn explain(objection: Objection) -> Text {
+  match objection {
+    :no_such_layer(layer) => "there's no layer {layer}"
+    :not_reached(layer) => "layer {layer} hasn't been reached"
+    :contradicts(known) =>
+      "that contradicts what's known of layer {known.layer}: {known.thickness.describe()} nm"
   }
 }
 

@@ -18,6 +18,18 @@ pub fn with_run(recipe_json: [u8], scene: fn(HostProcess)) {
   })
 }
 
+const saved_journals = embed "journals/"
+
+// The scene has that journal in the folder run/, and is given its text.
+pub fn with_saved(name: Str, scene: fn(Str)) {
+  (_, bytes) = saved_journals.first_where(file => file.0 == name) else panic("it's in journals/")
+  scenarios.run(main.main, autostart: false, files: [("run/journal", bytes)], () => {
+    scene(journal_text())
+  })
+}
+
+pub fn journal_text() -> Text { read_file("run/journal") else panic("there's a journal") }
+
 pub fn saved_history(folder: Str = "run") -> History {
   history.replay(read_file("{folder}/journal") else "") catch _ { panic("the journal is damaged") }
 }
