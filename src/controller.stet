@@ -90,9 +90,9 @@ pub fn recover(edit log: Journal) {
   }
 }
 
-// Records what the shop knows of a layer, and leaves any decision to `recover`.
+// Records a measurement or a withdrawal, and leaves any decision to `recover`.
 pub fn amend(edit log: Journal, event: Event) {
-  require event is :measurement(_)
+  require event is :measurement(_) | :withdrawal(_)
 
   // If it's refused, nothing is recorded. Otherwise only an interruption comes with it.
   claim if (old log.run).objection_to(event) is not none { fails and Journal.record never called }

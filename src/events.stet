@@ -12,6 +12,7 @@ pub type Event =
   | rescue(Rescue)            // This recipe replaces the old one, for what's still to come.
   | strip(Recommendation)     // No rescue was found.
   | measurement(Measurement)  // A layer is now within this range, by the shop's own instrument.
+  | withdrawal(Withdrawal)    // That measurement is no longer trusted.
 
 pub data Reading { step: Int, growth: Amount }
 pub data Layer { layer: Int, thickness: Range }
@@ -22,5 +23,6 @@ pub type Plan = List<Amount>
 pub data Rescue { revision: Int, remaining: Plan }
 pub data Recommendation { closest: Plan }
 pub data Measurement { number: Int, layer: Int, thickness: Range }
+pub data Withdrawal { measurement: Int }
 
 pub Reading is Json

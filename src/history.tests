@@ -222,3 +222,26 @@ test "zeros over two measurements are damage, even after a run has ended" {
 
   expect replay(bytes) fails damage and damage.line_number == told.size
 }
+
+test "a withdrawal's line can be torn, and zeros over two of them are damage" {
+  var told = each(stopped_stories())
+  thickness = Range { low: 0, high: 9 }
+  for number in 1..=2 {
+    told.push(:measurement(events.Measurement { number, layer: 1, thickness }))
+  }
+
+  for measurement in 1..=2 { told.push(:withdrawal(events.Withdrawal { measurement })) }
+
+  lines = lines_of(told)
+  var bytes = copy lines.join("").bytes
+  for edit byte in bytes[lines[..told.size].join("").size..] { byte = 0 }
+
+  run = replay(bytes).run
+  expect run.standing.size == 1
+
+  // On a run that's ready, the two could be one exposure, whose line is longer than both.
+  if run.phase is :ready { return }
+  for edit byte in bytes[lines[..told.size - 1].join("").size..] { byte = 0 }
+
+  expect replay(bytes) fails damage and damage.line_number == told.size
+}

@@ -218,7 +218,7 @@ pub fn Journal.record(edit self, event: Event) {
   @log.sync()
   if event is :exposure(_) { @stamps.push(line.checksum) }
   if event is :rescue(_) { (@is_fit, @judged) = (true, proof_only(next.outlook())) }
-  if event is :measurement(_) {
+  if event is :measurement(_) | :withdrawal(_) {
     (@is_fit, @judged) = (has_fit_recipe(next), proof_only(next.outlook()))
   }
 

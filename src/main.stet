@@ -7,6 +7,7 @@ import sockets
 import system
 import ./chamber { Speed }
 import ./controller
+import ./events { Withdrawal }
 import ./history { Header }
 import ./journal { Journal }
 import ./link { Link }
@@ -43,6 +44,7 @@ type Command =
   | rescue(run: cli.File)                 // decide what to do after a crash, but deposit nothing
   // say how thick a layer is now, in nm
   | measure(run: cli.File, layer: Int, low: Measured, high: Measured)
+  | withdraw(run: cli.File, number: Int)  // stop trusting a measurement
   | status(run: cli.File)  // show a run's layers, its recipe and what it will reflect
   | history(run: cli.File)  // list all that has happened in a run
   | chamber(chamber: cli.File, Simulation)  // simulate a chamber, with its lenses in a folder
@@ -119,6 +121,13 @@ fn measure_layer(folder: Path, layer: Int, low: Measured, high: Measured) -> Exi
   :ok
 }
 
+fn withdraw_measurement(folder: Path, number: Int) -> Exit {
+  var log = Journal.open(folder)
+  controller.amend(edit log, :withdrawal(Withdrawal { measurement: number }))
+  print_headline(log)
+  :ok
+}
+
 fn print_headline(log: Journal) {
   Console.print(report.headline(log.run, has_controller: false, may_miss: not log.is_fit))
 }
@@ -151,6 +160,7 @@ fn perform(command: Command) -> Exit {
     :run(folder, connection) => coat_lenses(folder.path(), connection.chamber.path())
     :rescue(folder) => decide_rescue(folder.path())
     :measure(folder, layer, low, high) => measure_layer(folder.path(), layer, low, high)
+    :withdraw(folder, number) => withdraw_measurement(folder.path(), number)
     :status(folder) => show_status(folder.path())
     :history(folder) => print(report.timeline(journal.read(folder.path()).history))
     :chamber(folder, simulation) => simulate_chamber(folder.path(), simulation.speed)

@@ -102,13 +102,56 @@ test "a complete run has no layer after its last" {
   with_saved("two", _ => expect run_command("measure run 6 0 0").exit_code == 2)
 }
 
-test "a run can't be measured while a controller has it" {
+test "a run can't be measured, or a measurement withdrawn, while a controller has it" {
   with_run(samples.antireflection_json, _ => {
+    expect run_command("measure run 1 0 0").exit_code == 0
     _ = start_command(shop.coat)
     wait(60s)
-    expect run_command("measure run 1 0 99")
+    expect run_command(each("measure run 1 0 99", "withdraw run 1"))
       == CommandResult { exit_code: 3, stderr: "coat: another controller is working on that run\n" }
 
-    expect saved_history().run.last_measurement == 0
+    expect saved_history().run.standing.size == 1
+  })
+}
+
+test "a withdrawal brings the doubt back, and its number isn't used again" {
+  with_saved("two", _ => {
+    unmeasured = run_command("status run")
+    _ = run_command("measure run 3 114.8 115.6")
+    doubted = "Complete, by revision 3, but the lenses may miss the tolerance.\n"
+    expect run_command("withdraw run 1")
+      == CommandResult { stdout: "measurement 1 was withdrawn\n{doubted}" }
+    expect run_command("status run") == unmeasured
+    expect run_command("history run").stdout.ends_with("  measurement 1 was withdrawn\n")
+    expect run_command("rescue run") == CommandResult { exit_code: 1, stdout: doubted }
+    expect run_command("measure run 3 80 81").stdout.starts_with("measurement 2: ")
+  })
+}
+
+test "only a measurement that stands can be withdrawn, and a lost reading is recorded first" {
+  with_run(samples.hasty_json, _ => {
+    for command in ["measure run 1 0 0", "measure run 1 0 1", "withdraw run 1"] {
+      expect run_command(command).exit_code == 0
+    }
+
+    controller = start_command(shop.coat)
+    wait(0.5s)
+    controller.signal(:kill)
+    wait(1s)
+    before = journal_text()
+    for number in ["1", "3", "0", "-2", "two"] {
+      result = run_command("withdraw run {number}")
+      expect result.exit_code == 2 and result.stdout.is_empty() and journal_text() == before
+    }
+
+    expect run_command("status run").stdout.contains("0.000 to 6.600  0.000 to 6.600\n")
+    expect run_command("withdraw run 2") == CommandResult {
+      stdout: """
+        layer 1 was interrupted at 0.000 to 6.600 nm
+        measurement 2 was withdrawn
+        Interrupted in layer 1 of 2. No rescue has been decided yet.
+
+        """,
+    }
   })
 }

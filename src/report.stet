@@ -123,6 +123,7 @@ pub fn describe(event: Event) -> Text {
     :strip(_) => "no rescue was found: strip the lenses"
     :measurement(taken) =>
       "measurement {taken.number}: layer {taken.layer} measured at {taken.thickness.describe()} nm"
+    :withdrawal(withdrawn) => "measurement {withdrawn.measurement} was withdrawn"
   }
 }
 
@@ -132,6 +133,7 @@ pub fn explain(objection: Objection) -> Text {
     :not_reached(layer) => "layer {layer} hasn't been reached"
     :contradicts(known) =>
       "that contradicts what's known of layer {known.layer}: {known.thickness.describe()} nm"
+    :not_standing(number) => "measurement {number} doesn't stand, so it can't be withdrawn"
   }
 }
 

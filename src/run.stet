@@ -40,11 +40,12 @@ pub type Run {
 // The event doesn't follow from those before it.
 pub data OutOfOrder {}
 
-// Why a measurement can't be recorded.
+// Why a measurement or a withdrawal can't be recorded.
 pub type Objection =
   | no_such_layer(Int)
   | not_reached(Int)
   | contradicts(Layer)  // It shares no thickness with this narrowed range.
+  | not_standing(Int)
 
 pub fn Run.new(take design: Recipe) -> Run {
   claim result.outlook() == result.design.as_designed()
@@ -182,6 +183,11 @@ spec fn could_become(was: [Nm], now: [Nm], phase: Phase, event: Event) -> Bool {
 
 // It counts an exposure that hasn't been read, so an interruption doesn't change the answer.
 pub fn Run.objection_to(self, event: Event) -> Objection? {
+  if event is :withdrawal(withdrawn) {
+    stands = @standing.any(measurement => measurement.number == withdrawn.measurement)
+    return if stands { none } else { :not_standing(withdrawn.measurement) }
+  }
+
   :measurement(Measurement { layer, thickness, .. }) = event else return none
   if layer < 1 or layer > @design.layers.size { return :no_such_layer(layer) }
   if layer > @layer_number() { return :not_reached(layer) }
@@ -208,11 +214,12 @@ pub fn Run.allows(self, event: Event) -> Bool {
     :measurement(taken) => @phase is not :exposing(_)
       and taken.number == @last_measurement + 1
       and @objection_to(event) is none
+    :withdrawal(_) => @phase is not :exposing(_) and @objection_to(event) is none
   }
 }
 
 spec fn moves_outlook(event: Event) -> Bool {
-  event is :interrupted(_) | :rescue(_) | :measurement(_)
+  event is :interrupted(_) | :rescue(_) | :measurement(_) | :withdrawal(_)
 }
 
 pub fn Run.apply(edit self, event: Event) {
@@ -261,12 +268,13 @@ pub fn Run.apply(edit self, event: Event) {
   claim if succeeds and old @phase is :exposing(_) { event is :reading(_) | :interrupted(_) }
   claim if succeeds and event is :interrupted(_) { @phase is :interrupted(_) }
   claim if succeeds and old @phase is :interrupted(_) {
-    event is :rescue(_) | :strip(_) or (event is :measurement(_) and @phase == old @phase)
+    event is :rescue(_) | :strip(_)
+      or (event is :measurement(_) | :withdrawal(_) and @phase == old @phase)
   }
 
   claim if succeeds and event is :strip(_) { @phase is :condemned(_) }
   claim if succeeds and old @phase is :condemned(_) | :complete {
-    event is :measurement(_) and @phase == old @phase
+    event is :measurement(_) | :withdrawal(_) and @phase == old @phase
   }
 
   // The bound covers an exposure that deposited nothing, or all that it could.
@@ -274,8 +282,8 @@ pub fn Run.apply(edit self, event: Event) {
     @current.low == old @current.low and @current.high == old @current.high + open.most_growth()
   }
 
-  // Unless it's interrupted again or measured, a run ends at just the thicknesses that its rescue
-  // was tested on.
+  // Unless it's interrupted again or its measurements change, a run ends at just the thicknesses
+  // that its rescue was tested on.
   claim if succeeds and event is :rescue(rescue) {
     @outlook() == (old self).outlook_with(rescue.remaining)
   }
@@ -310,6 +318,8 @@ pub fn Run.apply(edit self, event: Event) {
       @standing.push(Standing { number, layer, cut: Cut.of(@deposited(layer), thickness) })
       @last_measurement = number
     }
+    :withdrawal(withdrawn) =>
+      @standing.retain(measurement => measurement.number != withdrawn.measurement)
   }
 }
 
