@@ -85,7 +85,7 @@ pub fn recover(edit log: Journal) {
   claim if old log.run.phase is :ready and old log.is_fit { Journal.record never called }
 
   bound_lost_reading(edit log)
-  if log.run.phase is :interrupted(_) or (log.run.phase is :ready and not log.is_fit) {
+  if log.run.phase is :interrupted or (log.run.phase is :ready and not log.is_fit) {
     announce(edit log, rescue.decide(log.run))
   }
 }

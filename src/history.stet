@@ -143,7 +143,7 @@ fn longest_next_line(run: Run) -> Size {
       :reading(Reading { step: open.step, growth: open.most_growth() }),
       :interrupted(run.bounded_layer()),
     ]
-    :interrupted(_) => [rescue]
+    :interrupted => [rescue]
     :condemned(_) | :complete => []
   }
 

@@ -18,7 +18,7 @@ pub unique type Journal {
   lock: io.Lock,
 }
   // Whether it was just written or was read back, the recipe that's in force has been judged.
-  claim @run.phase is :interrupted(_) | :condemned(_)
+  claim @run.phase is :interrupted | :condemned(_)
     or (@run.ends_at(@judged) and @is_fit == tolerance.is_met(@run.design, @judged))
 
   // Nothing that's recorded alters a finished layer.

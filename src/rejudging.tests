@@ -151,7 +151,7 @@ fn story(plan: Plan, count: Int) -> List<Event> {
   var run = Run.new(samples.antireflection()), told = List<Event>()
   for at in 0..3 + count {
     told.push(match run.phase {
-      :interrupted(_) => :rescue(Rescue { revision: 1, remaining: plan })
+      :interrupted => :rescue(Rescue { revision: 1, remaining: plan })
       :exposing(_) if at == 1 => :interrupted(run.bounded_layer())
       :exposing(open) => :reading(Reading { step: open.step, growth: open.most_growth() })
       :ready if run.remaining[0] == 0 => :finished(run.bounded_layer())

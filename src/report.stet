@@ -49,7 +49,7 @@ pub fn status(run: Run, has_controller: Bool) -> Text {
     :condemned(closest) => prospects(run, closest)
     :exposing(_) if has_controller => prospects(run, run.remaining)
     // The old recipe no longer says how the lenses will end up.
-    :exposing(_) | :interrupted(_) => Figures {
+    :exposing(_) | :interrupted => Figures {
       text: unicode.format_table(deposits(run), layer_columns),
       may_miss: false,
     }
@@ -68,7 +68,7 @@ pub fn headline(run: Run, has_controller: Bool, may_miss: Bool) -> Text {
     :ready | :exposing(_) if has_controller => "Running {place}, by {following}."
     :ready if may_miss => "Held in {place}. No rescue has been decided yet."
     :ready => "Ready for {place}, by {following}."
-    :exposing(_) | :interrupted(_) => "Interrupted in {place}. No rescue has been decided yet."
+    :exposing(_) | :interrupted => "Interrupted in {place}. No rescue has been decided yet."
   }
 }
 

@@ -6,7 +6,7 @@ import ./least_squares { Errors }
 import ./optics { Stack }
 import ./recipe { Band }
 import ./run { Run }
-import ./thickness { Amount, Nm, thickest }
+import ./thickness { Amount, Nm, Range, thickest }
 import ./tolerance
 
 // The search aims this far inside each limit, in widths of its band. It settles for less and less.
@@ -20,7 +20,7 @@ const stray_nm_per_restart = 5.0
 
 // Returns a rescue, or else a recommendation to strip. The same run always gets the same answer.
 pub fn decide(run: Run) -> Event {
-  require run.phase is :interrupted(_) | :ready
+  require run.phase is :interrupted | :ready
 
   claim result is :rescue(_) | :strip(_)
   claim if result is :rescue(rescue) { is_acceptable(run, rescue.remaining) }
@@ -40,18 +40,18 @@ fn is_acceptable(run: Run, plan: Plan) -> Bool {
   tolerance.is_met(run.design, run.outlook_with(plan))
 }
 
-// The old plan, less half of what may have grown unrecorded.
-fn centered_plan(run: Run) -> Plan {
-  var plan = copy run.remaining
-  if run.phase is :interrupted(unrecorded) { plan[0] -= unrecorded.div(2, :down) }
-  plan
+// The old plan, which still aims the middle of the current layer's range where it did.
+fn centered_plan(run: Run) -> Plan { adjusted(run, run.remaining, run.assumed) }
+
+fn designed_plan(run: Run) -> Plan {
+  adjusted(run, run.design.layers[run.finished.size..].map(layer => layer.nm), Range.exactly(0))
 }
 
-// The original design, less the middle of what the current layer has already.
-fn designed_plan(run: Run) -> Plan {
-  var plan: Plan = run.design.layers[run.finished.size..].map(layer => layer.nm)
+// Allows for how far the middle of the current layer's range is from the one that a plan assumes.
+fn adjusted(run: Run, take plan: Plan, assumed: Range) -> Plan {
   known = run.narrowed(run.layer_number())
-  plan[0] = max(plan[0] - (known.low + known.high).div(2, :down), 0)
+  excess = (known.low - assumed.low + known.high - assumed.high).div(2, :down)
+  plan[0] = nearest_amount(F64(plan[0] - excess))
   plan
 }
 

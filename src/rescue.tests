@@ -21,6 +21,25 @@ test "a small doubt only centers the interrupted layer" {
   expect rescue_of(run) == [38.66, 49.1, 21.1, 35.5, 104.7]
 }
 
+test "a measured layer is topped up from its narrowed range, and the later layers are left alone" {
+  var run = samples.interrupted(samples.antireflection(), layer: 2, seconds: 30)
+  (low, high, top_up) = each((Nm(25), Nm(25.5), Nm(13.85)), (Nm(0), Nm(0.5), Nm(38.85)))
+  samples.measure(edit run, 2, low, high)
+  expect rescue_of(run) == [top_up, 49.1, 21.1, 35.5, 104.7]
+}
+
+test "a revised recipe keeps its aim when the measurement that it went by is replaced" {
+  var run = samples.interrupted(samples.antireflection(), layer: 2, seconds: 30)
+  samples.measure(edit run, 2, 25, 25)
+  samples.apply(edit run, :rescue(Rescue { revision: 1, remaining: [14, 49, 21, 35.5, 104.7] }))
+  open = run.next_exposure(10)
+  samples.apply(edit run, :exposure(open))
+  samples.apply(edit run, :reading(events.Reading { step: open.step, growth: 8 }))
+  samples.apply(edit run, :withdrawal(events.Withdrawal { measurement: 1 }))
+  samples.measure(edit run, 2, 13, 13)
+  expect rescue_of(run) == [26, 49, 21, 35.5, 104.7]
+}
+
 test "a larger doubt is made up for by the later layers" {
   run = samples.interrupted(samples.antireflection(), layer: 2, seconds: each(2, 3, 4))
   expect not holds(run, centered_plan(run), [0.0, 1.0])

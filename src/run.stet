@@ -9,7 +9,7 @@ import ./thickness { Amount, Nm, Range }
 pub type Phase =
   | ready                     // The shutter is closed, and all growth is accounted for.
   | exposing(Exposure)        // The chamber may be depositing, or may have.
-  | interrupted(Amount)       // Up to this much grew unrecorded, and nothing is decided yet.
+  | interrupted               // A reading was lost, and nothing is decided yet.
   | condemned(closest: Plan)  // The lenses should be stripped.
   | complete
 
@@ -18,6 +18,7 @@ pub type Run {
   pub readonly design: Recipe,
   pub readonly finished: List<Range> = [],
   pub readonly current: Range = Range.exactly(0),  // the first layer that isn't finished
+  pub readonly assumed: Range = Range.exactly(0),  // that layer, as the recipe takes it to be
   pub readonly remaining: Plan,
   pub readonly phase: Phase = :ready,
   pub readonly revision: Int = 0,
@@ -207,10 +208,10 @@ pub fn Run.allows(self, event: Event) -> Bool {
     :paused => @phase is :ready
     :interrupted(layer) => @phase is :exposing(_) and layer == @bounded_layer()
     // A recipe may be replaced with no interruption, since a later build may find that it's unfit.
-    :rescue(rescue) => @phase is :interrupted(_) | :ready
+    :rescue(rescue) => @phase is :interrupted | :ready
       and rescue.revision == @revision + 1
       and rescue.remaining.size == @remaining.size
-    :strip(advice) => @phase is :interrupted(_) | :ready and advice.closest.size == @remaining.size
+    :strip(advice) => @phase is :interrupted | :ready and advice.closest.size == @remaining.size
     :measurement(taken) => @phase is not :exposing(_)
       and taken.number == @last_measurement + 1
       and @objection_to(event) is none
@@ -266,8 +267,8 @@ pub fn Run.apply(edit self, event: Event) {
 
   // A lost reading stops all deposition until a rescue, and a strip stops it for good.
   claim if succeeds and old @phase is :exposing(_) { event is :reading(_) | :interrupted(_) }
-  claim if succeeds and event is :interrupted(_) { @phase is :interrupted(_) }
-  claim if succeeds and old @phase is :interrupted(_) {
+  claim if succeeds and event is :interrupted(_) { @phase is :interrupted }
+  claim if succeeds and old @phase is :interrupted {
     event is :rescue(_) | :strip(_)
       or (event is :measurement(_) | :withdrawal(_) and @phase == old @phase)
   }
@@ -298,21 +299,22 @@ pub fn Run.apply(edit self, event: Event) {
     :exposure(open) => (@phase, @last_step) = (:exposing(open), open.step)
     :reading(reading) => {
       @current = @current.plus(reading.growth)
+      @assumed = @assumed.plus(reading.growth)
       @remaining[0] -= reading.growth
       (@phase, @last_step_read) = (:ready, reading.step)
     }
     :finished(layer) => {
       @finished.push(layer.thickness)
       @remaining.remove(0)
-      @current = Range.exactly(0)
+      (@current, @assumed) = (Range.exactly(0), Range.exactly(0))
       if @remaining.is_empty() { @phase = :complete }
     }
     :paused => {}
-    :interrupted(layer) => {
-      @phase = :interrupted(layer.thickness.high - @current.high)
-      @current = layer.thickness
+    :interrupted(layer) => (@phase, @current) = (:interrupted, layer.thickness)
+    :rescue(rescue) => {
+      (@phase, @revision, @remaining) = (:ready, rescue.revision, rescue.remaining)
+      @assumed = @narrowed(@layer_number())
     }
-    :rescue(rescue) => (@phase, @revision, @remaining) = (:ready, rescue.revision, rescue.remaining)
     :strip(advice) => @phase = :condemned(advice.closest)
     :measurement(Measurement { number, layer, thickness }) => {
       @standing.push(Standing { number, layer, cut: Cut.of(@deposited(layer), thickness) })
