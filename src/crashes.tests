@@ -179,3 +179,76 @@ test "whichever byte of a journal is changed, status doesn't pass over it" (from
     expect run_command("status run").stderr.contains("damaged")
   })
 }
+
+// The run is to be stripped. This returns a command that measures its top layer truly.
+fn condemn() -> Text {
+  kill_controller_after(3.6s)
+  expect run_command("rescue run").exit_code == 1
+  nm = true_lenses().coats[1].nm
+  "measure run 2 {nm - 0.25} {nm + 0.25}"
+}
+
+test "lenses that were to be stripped are measured, rescued and finished" {
+  with_run(samples.hasty_json, _ => {
+    expect run_command(condemn()).exit_code == 0
+    check_rules()
+    expect run_command(shop.coat).stdout.starts_with("rescued by revision 1: ")
+    check_lenses_are_good()
+  })
+}
+
+test "whatever fails while a layer is measured, what's printed is durable" {
+  with_run(samples.hasty_json, chamber => {
+    measure = condemn()
+    before = true_lenses()
+    printed = simulate(() => run_command(measure)).stdout
+    power_loss()
+    is_recorded = saved_history().run.last_measurement == 1
+    expect is_recorded or printed.is_empty()
+
+    restart_if_dead(chamber)
+    expect run_command(shop.coat).exit_code == if is_recorded { 0 } else { 1 }
+    if is_recorded { check_lenses_are_good() } else { expect true_lenses() == before }
+  })
+}
+
+test "whatever fails while a false measurement is withdrawn, it's gone if that was printed" {
+  with_run(samples.hasty_json, chamber => {
+    _ = condemn()
+    before = true_lenses()
+    expect run_command("measure run 2 0 0").exit_code == 0
+    expect run_command("rescue run").exit_code == 0
+    printed = simulate(() => run_command("withdraw run 1")).stdout
+    power_loss()
+    if not saved_history().run.standing.is_empty() {
+      expect printed.is_empty()
+      return
+    }
+
+    restart_if_dead(chamber)
+    expect run_command(shop.coat).exit_code == 1 and true_lenses() == before
+    check_rules()
+  })
+}
+
+test "of two measurements at once that contradict each other, one is recorded" {
+  with_run(samples.hasty_json, _ => {
+    kill_controller_after(0.5s)
+    commands = ["measure run 1 0 1", "measure run 1 5 6"]
+    results = simulate(only: [], () => tasks.map_index(2, at => run_command(commands[at])))
+    expect results.count(result => result.exit_code == 0) == 1
+    expect saved_history().entries.size == 3 and saved_history().run.standing.size == 1
+  })
+}
+
+test "if a withdrawal races a controller, nothing is deposited by the recipe that it undoes" {
+  with_run(samples.hasty_json, _ => {
+    expect run_command(condemn()).exit_code == 0 and run_command("rescue run").exit_code == 0
+    commands = ["withdraw run 1", shop.coat]
+    _ = simulate(only: [], () => tasks.map_index(2, at => run_command(commands[at])))
+    told = saved_history().entries.map(entry => entry.event)
+    withdrawn_at = told.find_where(event => event is :withdrawal(_)) else told.size
+    expect not told[withdrawn_at..].any(event => event is :exposure(_))
+    check_rules()
+  })
+}

@@ -155,3 +155,67 @@ test "only a measurement that stands can be withdrawn, and a lost reading is rec
     }
   })
 }
+
+const strip_advice =
+  "Strip the lenses. Even the closest plan that was found misses the tolerance.\n"
+
+test "a measurement lifts advice to strip, and the rescue is held if it's withdrawn" {
+  with_saved("batch", _ => {
+    expect run_command("measure run 6 44.8 45.3") == CommandResult {
+      stdout: """
+        measurement 1: layer 6 measured at 44.800 to 45.300 nm
+        Interrupted in layer 6 of 6. No rescue has been decided yet.
+
+        """,
+    }
+
+    rescued = run_command("rescue run")
+    expect rescued.exit_code == 0
+    expect rescued.stdout.ends_with("Ready for layer 6 of 6, by revision 3.\n")
+
+    held = "Held in layer 6 of 6. No rescue has been decided yet.\n"
+    expect run_command("withdraw run 1")
+      == CommandResult { stdout: "measurement 1 was withdrawn\n{held}" }
+    expect run_command("status run").stdout.starts_with(held)
+    expect run_command("rescue run") == CommandResult {
+      exit_code: 1,
+      stdout: "no rescue was found: strip the lenses\n{strip_advice}",
+    }
+  })
+}
+
+test "a recipe that still passes is left alone" {
+  with_saved("batch", _ => {
+    for command in ["measure run 6 44.8 45.3", "rescue run", "measure run 3 49 49.2"] {
+      expect run_command(command).exit_code == 0
+    }
+
+    ready = "Ready for layer 6 of 6, by revision 3.\n"
+    expect run_command("rescue run") == CommandResult { stdout: ready }
+    expect run_command("withdraw run 2").stdout.ends_with(ready)
+    expect run_command("rescue run") == CommandResult { stdout: ready }
+  })
+}
+
+test "advice to strip outlasts a withdrawal, and a measurement that narrows nothing" {
+  with_saved("batch", _ => {
+    expect run_command("measure run 6 42.956 45.156").stdout.ends_with(strip_advice)
+
+    // A picometer off a finished layer is enough to lift it, though not to save the lenses.
+    expect run_command("measure run 3 48.606 50").stdout.contains("\nInterrupted in layer 6")
+    expect run_command("rescue run").exit_code == 1
+    for command in ["measure run 3 48.606 49.595", "withdraw run 2", "withdraw run 3"] {
+      result = run_command(command)
+      expect result.exit_code == 0 and result.stdout.ends_with(strip_advice)
+      expect run_command(shop.coat) == CommandResult { exit_code: 1, stdout: strip_advice }
+    }
+  })
+}
+
+test "withdrawing the measurement that lifted the advice leaves the run to be decided" {
+  with_saved("batch", _ => {
+    _ = run_command("measure run 6 44.8 45.3")
+    expect run_command("withdraw run 1").stdout.contains("\nInterrupted in layer 6")
+    expect run_command("rescue run").exit_code == 1
+  })
+}

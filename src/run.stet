@@ -7,9 +7,9 @@ import ./recipe { Recipe, Seconds }
 import ./thickness { Amount, Nm, Range }
 
 pub type Phase =
-  | ready                     // The shutter is closed, and all growth is accounted for.
-  | exposing(Exposure)        // The chamber may be depositing, or may have.
-  | interrupted               // A reading was lost, and nothing is decided yet.
+  | ready  // The shutter is closed, and all growth is accounted for.
+  | exposing(Exposure)  // The chamber may be depositing, or may have.
+  | interrupted  // A reading was lost or advice was lifted, and nothing is decided yet.
   | condemned(closest: Plan)  // The lenses should be stripped.
   | complete
 
@@ -265,7 +265,7 @@ pub fn Run.apply(edit self, event: Event) {
     }
   }
 
-  // A lost reading stops all deposition until a rescue, and a strip stops it for good.
+  // A lost reading stops all deposition until a rescue, and so does a strip.
   claim if succeeds and old @phase is :exposing(_) { event is :reading(_) | :interrupted(_) }
   claim if succeeds and event is :interrupted(_) { @phase is :interrupted }
   claim if succeeds and old @phase is :interrupted {
@@ -275,8 +275,17 @@ pub fn Run.apply(edit self, event: Event) {
 
   claim if succeeds and event is :strip(_) { @phase is :condemned(_) }
   claim if succeeds and old @phase is :condemned(_) | :complete {
-    event is :measurement(_) | :withdrawal(_) and @phase == old @phase
+    event is :measurement(_) | :withdrawal(_)
   }
+
+  // Advice to strip is lifted by just the measurements that narrow a range, and a decision is then
+  // due. No other measurement or withdrawal changes where a run stands.
+  claim if succeeds and event is :measurement(taken) {
+    narrows = @narrowed(taken.layer) != (old self).narrowed(taken.layer)
+    @phase == if old @phase is :condemned(_) and narrows { :interrupted } else { old @phase }
+  }
+
+  claim if event is :withdrawal(_) { @phase == old @phase }
 
   // The bound covers an exposure that deposited nothing, or all that it could.
   claim if succeeds and event is :interrupted(_) and old @phase is :exposing(open) {
@@ -317,6 +326,10 @@ pub fn Run.apply(edit self, event: Event) {
     }
     :strip(advice) => @phase = :condemned(advice.closest)
     :measurement(Measurement { number, layer, thickness }) => {
+      if @phase is :condemned(_) and @narrowed(layer).is_narrowed_by(thickness) {
+        @phase = :interrupted
+      }
+
       @standing.push(Standing { number, layer, cut: Cut.of(@deposited(layer), thickness) })
       @last_measurement = number
     }

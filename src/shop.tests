@@ -38,7 +38,7 @@ pub fn true_lenses(chamber: Str = "bench") -> Lenses {
   json.try_decode<Lenses>(read_file("{chamber}/lenses.json") else "") else panic("there are lenses")
 }
 
-// What has to be true of the journal and the lenses at any moment.
+// What has to be true of the journal and the lenses at any moment, if no false measurement stands.
 pub fn check_rules(folder: Str = "run", chamber: Str = "bench") {
   run = saved_history(folder).run
   batch = true_lenses(chamber)
@@ -54,6 +54,10 @@ pub fn check_rules(folder: Str = "run", chamber: Str = "bench") {
       expect F64(run.current.low) <= nm <= F64(run.bounded_layer().thickness.high)
     } else {
       expect nm == 0.0
+    }
+
+    if at <= run.finished.size {
+      expect F64(run.narrowed(at + 1).low) <= nm <= F64(run.narrowed(at + 1).high)
     }
   }
 }

@@ -18,6 +18,8 @@ pub fn Range.is_exact(self) -> Bool { @low == @high }
 // Ranges that only touch at one end count too.
 pub fn Range.overlaps(self, other: Range) -> Bool { @low <= other.high and other.low <= @high }
 
+pub fn Range.is_narrowed_by(self, other: Range) -> Bool { other.low > @low or other.high < @high }
+
 pub fn Range.middle(self) -> F64 { (F64(@low) + F64(@high)) / 2.0 }
 
 const sample_spacing: Nm = 0.25
