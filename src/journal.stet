@@ -116,7 +116,7 @@ pub fn Journal.open(folder: Path) -> Journal {
 
   // A checksum doesn't say who wrote a line, or how that program judged it.
   outlook = run.outlook()
-  is_fit = has_fit_recipe(run)
+  is_fit = is_fit_at(run, outlook)
 
   if size < bytes.size {
     name = set_aside(folder, entries.size + 2, bytes[size..])
@@ -138,8 +138,9 @@ pub fn Journal.open(folder: Path) -> Journal {
   }
 }
 
-fn has_fit_recipe(run: Run) -> Bool {
-  run.phase is :ready | :exposing(_) | :complete and tolerance.is_met(run.design, run.outlook())
+// Whether a recipe is in force, and meets tolerance at these thicknesses.
+fn is_fit_at(run: Run, outlook: [Range]) -> Bool {
+  run.phase is :ready | :exposing(_) | :complete and tolerance.is_met(run.design, outlook)
 }
 
 // Saves a torn line in a new file, and returns its name. The same line may have been torn before.
@@ -207,7 +208,8 @@ pub fn Journal.record(edit self, event: Event) {
   claim @id == old @id
 
   next = @run.after(event)
-  if event is :rescue(_) and not tolerance.is_met(next.design, next.outlook()) {
+  if event is :rescue(rescue)
+      and not tolerance.is_met(@run.design, @run.outlook_with(rescue.remaining)) {
     fail Refusal.out_of_tolerance
   }
 
@@ -217,9 +219,14 @@ pub fn Journal.record(edit self, event: Event) {
   @log.add(line.text)
   @log.sync()
   if event is :exposure(_) { @stamps.push(line.checksum) }
-  if event is :rescue(_) { (@is_fit, @judged) = (true, proof_only(next.outlook())) }
+  if event is :rescue(rescue) {
+    outlook = @run.outlook_with(rescue.remaining)
+    (@is_fit, @judged) = (true, proof_only(outlook))
+  }
+
   if event is :measurement(_) | :withdrawal(_) {
-    (@is_fit, @judged) = (has_fit_recipe(next), proof_only(next.outlook()))
+    outlook = next.outlook()
+    (@is_fit, @judged) = (is_fit_at(next, outlook), proof_only(outlook))
   }
 
   (@run, @checksum) = (next, line.checksum)

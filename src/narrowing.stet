@@ -15,6 +15,9 @@ pub fn Cut.of(by_readings: Range, measured: Range) -> Cut {
   }
 }
 
+// Whether a thickness is in what this cut leaves of the range from `low` to `high`.
+pub spec fn Cut.leaves(self, low: Nm, high: Nm, nm: Nm) -> Bool { low + @low <= nm <= high - @high }
+
 // What's left of a range.
 pub fn Cut.narrow(self, by_readings: Range) -> Range {
   Range { low: by_readings.low + @low, high: by_readings.high - @high }
@@ -22,12 +25,24 @@ pub fn Cut.narrow(self, by_readings: Range) -> Range {
 
 // The most that any of a layer's measurements cuts off each end.
 pub fn deepest_cut(standing: [Standing], layer: Int) -> Cut {
+  claim is_deepest(result, standing, layer)
+
   var deepest = Cut { low: 0, high: 0 }
-  for measurement in standing {
+  for at, measurement in standing {
+    invariant is_deepest(deepest, standing[..at], layer)
+
     if measurement.layer != layer { continue }
     deepest.low = max(deepest.low, measurement.cut.low)
     deepest.high = max(deepest.high, measurement.cut.high)
   }
 
   deepest
+}
+
+spec fn is_deepest(cut: Cut, standing: [Standing], layer: Int) -> Bool {
+  (every one in standing {
+    if one.layer == layer { one.cut.low <= cut.low and one.cut.high <= cut.high }
+  })
+    and (cut.low == 0 or any one in standing { one.layer == layer and one.cut.low == cut.low })
+    and (cut.high == 0 or any one in standing { one.layer == layer and one.cut.high == cut.high })
 }

@@ -33,6 +33,21 @@ pub type Run {
     open.limit == @remaining[0] and open.layer == @finished.size + 1 and open.step == @last_step
   }
 
+  claim @last_measurement >= 0 and every measurement in @standing {
+    1 <= measurement.number <= @last_measurement
+      and 1 <= measurement.layer <= min(@finished.size + 1, @design.layers.size)
+  }
+
+  // No two measurements leave a layer without a thickness.
+  claim every a in @standing {
+    every b in @standing {
+      if a.layer == b.layer and a.layer >= 1 {
+        by_readings = if a.layer <= @finished.size { @finished[a.layer - 1] } else { @current }
+        by_readings.low + a.cut.low <= by_readings.high - b.cut.high
+      }
+    }
+  }
+
   // A finished layer is never altered.
   claim every method {
     old @finished.size <= @finished.size and @finished[..old @finished.size] == old @finished
@@ -53,6 +68,7 @@ pub fn Run.new(take design: Recipe) -> Run {
 
   // It starts with bare lenses.
   claim result.phase is :ready and result.finished.is_empty()
+  claim result.standing.is_empty() and result.last_measurement == 0
   claim result.revision == 0 and result.last_step == 0 and result.last_step_read == 0
   claim every truth: List<Nm> {
     if truth.size == result.design.layers.size and truth.all(nm => nm == 0) { result.bounds(truth) }
@@ -86,6 +102,27 @@ pub fn Run.deposited(self, layer: Int) -> Range {
 // The same, by the standing measurements too.
 pub fn Run.narrowed(self, layer: Int) -> Range {
   require 1 <= layer <= @finished.size + 1
+
+  // It's just the thicknesses that the readings and every standing measurement allow.
+  claim every nm: Nm {
+    by_readings = @deposited(layer)
+    (result.low <= nm <= result.high)
+      == (by_readings.low <= nm <= by_readings.high and every measurement in @standing {
+        if measurement.layer == layer {
+          measurement.cut.leaves(by_readings.low, by_readings.high, nm)
+        }
+      })
+  }
+
+  // If the standing measurements are true, so is this range.
+  claim every truth: List<Nm> {
+    if @phase is not :exposing(_)
+        and layer <= truth.size
+        and @bounds(truth)
+        and (every measurement in @standing { @is_true(measurement, truth) }) {
+      result.low <= truth[layer - 1] <= result.high
+    }
+  }
 
   @cut(layer).narrow(@deposited(layer))
 }
@@ -163,6 +200,14 @@ pub spec fn Run.bounds(self, truth: [Nm]) -> Bool {
       nm == 0
     }
   }
+}
+
+// Whether a measurement, carried forward to now, holds its layer's true thickness.
+spec fn Run.is_true(self, measurement: Standing, truth: [Nm]) -> Bool {
+  at = measurement.layer - 1
+  if at < 0 or at > @finished.size or at >= truth.size { return false }
+  by_readings = if at < @finished.size { @finished[at] } else { @current }
+  measurement.cut.leaves(by_readings.low, by_readings.high, truth[at])
 }
 
 // Whether the lenses went from `was` to `now`, as far as the chamber's specification lets them by
@@ -263,6 +308,49 @@ pub fn Run.apply(edit self, event: Event) {
         @bounds(now)
       }
     }
+  }
+
+  // A measurement stands under a new number, and is true if the layer is within what it says. No
+  // other measurement has a say in that.
+  claim if succeeds and event is :measurement(taken) {
+    @last_measurement == taken.number == old @last_measurement + 1
+      and @standing.last() is some(added)
+      and @standing == old @standing + [added]
+      and added.number == taken.number
+      and added.layer == taken.layer
+      and every truth: List<Nm> {
+        if @bounds(truth) {
+          @is_true(added, truth)
+            == (taken.thickness.low <= truth[taken.layer - 1] <= taken.thickness.high)
+        }
+      }
+  } else {
+    @last_measurement == old @last_measurement
+  }
+
+  // Once it's true it stays so, whatever is deposited, measured or withdrawn.
+  claim every measurement: Standing {
+    every was: List<Nm> {
+      every now: List<Nm> {
+        if succeeds
+            and (old self).is_true(measurement, was)
+            and could_become(was, now, old @phase, event) {
+          @is_true(measurement, now)
+        }
+      }
+    }
+  }
+
+  // It stands, unchanged, until it's withdrawn.
+  claim if succeeds and event is :withdrawal(withdrawn) {
+    @standing == (old @standing).filter(measurement => measurement.number != withdrawn.measurement)
+  }
+
+  claim if event is not :measurement(_) | :withdrawal(_) { @standing == old @standing }
+
+  // Neither changes what the readings give, or the recipe.
+  claim if event is :measurement(_) | :withdrawal(_) {
+    @current == old @current and @remaining == old @remaining and @revision == old @revision
   }
 
   // A lost reading stops all deposition until a rescue, and so does a strip.
