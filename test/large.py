@@ -1,6 +1,7 @@
 #!/usr/bin/env python3
 """Kills the controller a dozen times in a filter of 101 layers and 202 colors, and then works out
-what the true lenses reflect. It also times a search that can't succeed, which is the slowest kind.
+what the true lenses reflect. It also times a search that can't succeed, which is the slowest kind,
+and then saves those lenses by measuring them.
 """
 import json
 import math
@@ -87,10 +88,17 @@ def rescued_again_and_again(run, recipe):
         assert coat("rescue", run).returncode == 0
     assert coat("run", run, "--chamber", f"{run}-bench").returncode == 0
     assert coat("history", run).stdout.count("rescued by revision") == 12
-    assert "out of tolerance" not in coat("status", run).stdout
+    check_lenses(run, recipe)
 
+
+def true_coats(run):
     with open(f"{run}-bench/lenses.json") as file:
-        coats = json.load(file)["coats"]
+        return json.load(file)["coats"]
+
+
+def check_lenses(run, recipe):
+    assert "out of tolerance" not in coat("status", run).stdout
+    coats = true_coats(run)
     numbers = [each["layer"] for each in coats]
     assert numbers == sorted(set(numbers))
     films = [(each["material"], each["nm"]) for each in coats]
@@ -100,10 +108,19 @@ def rescued_again_and_again(run, recipe):
             assert band.get("min_percent", 0) <= reflected <= band.get("max_percent", 100)
 
 
-def stripped(run, _):
+def stripped(run, recipe):
     kill_in_exposure(run, 50)
     result = coat("rescue", run)
     assert result.returncode == 1 and "Strip the lenses" in result.stdout, result.stdout
+
+    layer = len(coat("history", run).stdout.split(" finished at "))
+    nm = sum(each["nm"] for each in true_coats(run) if each["layer"] == layer)
+    assert coat("measure", run, str(layer), "0", f"{nm + 0.5:.3f}").returncode == 0
+    assert coat("withdraw", run, "1").returncode == 0
+    result = coat("measure", run, str(layer), f"{max(nm - 0.25, 0):.3f}", f"{nm + 0.25:.3f}")
+    assert result.stdout.startswith("measurement 2: "), result.stderr
+    assert coat("run", run, "--chamber", f"{run}-bench").returncode == 0
+    check_lenses(run, recipe)
 
 
 with_run("rescued", edge_filter(seconds=2), 2000, rescued_again_and_again)
