@@ -22,12 +22,27 @@ rescues it:
     kill $!
 
 Ctrl-C, SIGTERM or SIGHUP pauses `run` after its next reading, so no rescue is needed. The exit code
-is 1 if the lenses should be stripped or a recipe misses its tolerance, 2 for a bad command or
-recipe, and 3 for trouble with the disk, the journal or the chamber.
+is 1 if the lenses should be stripped or a recipe misses its tolerance, 2 for a bad command,
+recipe or measurement, and 3 for trouble with the disk, the journal or the chamber.
 
-A journal from an earlier build may hold a recipe that doesn't pass today. `run` and `rescue` then
-decide again, as after a crash. If the run is complete, they warn that the lenses may miss the
-tolerance, and exit with 1.
+A journal from an earlier build may hold a recipe that doesn't pass today. `status` then says "Held",
+and `run` and `rescue` decide again, as after a crash. If the run is complete, they warn that the
+lenses may miss the tolerance, and exit with 1.
+
+## Measuring a layer
+Before you strip the lenses, measure the witness piece. Neither command needs the chamber:
+
+    $coat measure batch 6 44.8 45.3        # layer 6 is now from 44.8 to 45.3 nm thick
+    $coat withdraw batch 1                 # measurement 1 was a mistake
+
+You can measure any finished layer or the first unfinished one. Its range narrows to the overlap,
+which `status` shows as "measured nm", and every verdict and search goes by that. "deposited nm"
+still goes by the readings alone. A measurement that narrows a range lifts advice to strip, and the
+next `run` or `rescue` decides afresh.
+
+**A measurement is trusted until it's withdrawn.** One that contradicts the layer's range is
+refused, but a wrong one inside it can get bad lenses called good. Once it's withdrawn, every range
+is as if it had never been taken, and a recipe that relied on it is held until it's decided again.
 
 ## A recipe
 [examples/antireflection.json](examples/antireflection.json) is one. Lengths have up to three
@@ -52,7 +67,7 @@ A search then adjusts the rest of that layer and the later ones, until the coati
 at every combination of thicknesses in that range and in any that earlier crashes left. It looks
 near the old recipe and then near the original design, so it can miss a rescue that amounts to a new
 design. With 101 layers and 202 colors, a rescue takes about a second after a dozen crashes, and 9 s
-after a crash in every layer. Giving up after one crash takes about six.
+after a crash in every layer. Giving up takes about 6 s after one crash, and 18 s after thirteen.
 
 ## How cautious the test is
 For each color, the test works out two bounds, and `status` shows them. It follows an outline of all
@@ -84,18 +99,31 @@ and 100%.
 - The chamber is only sent an exposure that the journal has just accepted and synced, and only once.
   The journal accepts one only for the first unfinished layer, in that layer's material, by the
   recipe that's in force. A revised recipe comes into force only once it's been written and synced.
-- Once a reading is lost, no exposure is accepted before a rescue, and none ever after a
-  recommendation to strip. `run` records and sends nothing if the chamber says that its lenses are
-  another run's, or its count of exposures or its stamp of the last one contradicts the journal.
-- No event alters a finished layer, whether it's new or replayed.
-- If the true thicknesses are within the journal's bounds before an event, they are after it. That
+- Once a reading is lost, no exposure is accepted before a rescue. After a recommendation to strip,
+  none is accepted until a measurement has narrowed a range, and a rescue has followed it.
+- `run` records and sends nothing if the chamber says that its lenses are another run's, or its
+  count of exposures or its stamp of the last one contradicts the journal.
+- No event alters what's recorded of a finished layer, whether it's new or replayed. That includes
+  measurements and withdrawals.
+- If the true thicknesses are within the readings' ranges before an event, they are after it. That
   assumes a chamber that reads exactly, and deposits at most 10% too fast and only what it's asked.
   The simulator is proved to keep to that rate, and to report just what it deposited.
 
+**Measuring**
+- With such a chamber, a measurement that's true when it's taken stays true as it's carried forward.
+  If all that stand are true, so is every narrowed range.
+- A narrowed range is just the thicknesses that the readings and the standing measurements allow.
+  No measurement changes another, and a withdrawal removes just its own, so it leaves no trace in a
+  range. No number is used twice.
+- Advice to strip is lifted by just the measurements that narrow a range.
+- A measurement or a withdrawal that's refused records no event, not even an interruption. Which
+  ones are refused is only tested.
+
 **Tolerance**
 - Neither a rescue nor an exposure is written unless its recipe passes the test. That's checked when
-  a rescue is written, and again whenever `run` or `rescue` reads the journal back. Unless it's
-  interrupted again, a run ends within just the ranges that were tested.
+  a rescue is written, after each measurement or withdrawal, and whenever `run` or `rescue` reads
+  the journal back. The test is of the narrowed ranges. Unless it's interrupted again or its
+  measurements change, a run ends within just the ranges that were tested.
 - Unless it fails, recovery leaves a run complete, to be stripped, or ready with a recipe that
   passes. It records nothing for a run that's ready with one already.
 - A recipe passes only if both bounds are within the limits at every tested color. That the bounds
@@ -119,6 +147,7 @@ and 100%.
 - That the bounds enclose every combination of thicknesses, and how closely. They're compared with a
   search by the textbook's method, and their geometry with single points that take the same steps.
 - That the search finds a rescue where there is one. It may miss one, and then recommends stripping.
+- Which measurements and withdrawals are refused, against a slow model that also checks every range.
 - That sensitive layers are read most often.
 - That a whole journal survives a restart, and that damage is told from a torn last line. A journal
   that was cut short, or whose end was wiped and looks like one line, can't be told from a shorter
