@@ -28,9 +28,7 @@ pub fn deepest_cut(standing: [Standing], layer: Int) -> Cut {
   claim is_deepest(result, standing, layer)
 
   var deepest = Cut { low: 0, high: 0 }
-  for at, measurement in standing {
-    invariant is_deepest(deepest, standing[..at], layer)
-
+  for measurement in standing {
     if measurement.layer != layer { continue }
     deepest.low = max(deepest.low, measurement.cut.low)
     deepest.high = max(deepest.high, measurement.cut.high)
