@@ -54,9 +54,10 @@
   tolerance, and exit with 1. `status` begins with the same line, and exits with 0.
 - Only a measurement that narrows a range lifts advice to strip. The run is then interrupted, and is
   decided afresh. While the advice stands, `status` shows the closest plan that was found.
-- A measurement is of a finished layer or the first unfinished one, as it is at that time. It narrows
-  the layer's range to their overlap, which then moves with each reading and widens with each lost
-  one. One that narrows nothing is still recorded. Their numbers start at 1, and are never reused.
+- A measurement is of a finished layer or the first unfinished one, as it is at that time. It
+  narrows the layer's range to their overlap, which then moves with each reading and widens with
+  each lost one. One that narrows nothing is still recorded. Their numbers start at 1, and are never
+  reused.
 - Every verdict and search goes by the narrowed ranges, as do "final nm" and the colors. "deposited
   nm", and the lines that say a layer was interrupted or finished, go by the readings alone.
 - "measured nm" is shown while any measurement stands. Like "deposited nm", it allows for an
