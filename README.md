@@ -25,9 +25,9 @@ Ctrl-C, SIGTERM or SIGHUP pauses `run` after its next reading, so no rescue is n
 is 1 if the lenses should be stripped or a recipe misses its tolerance, 2 for a bad command,
 recipe or measurement, and 3 for trouble with the disk, the journal or the chamber.
 
-A journal from an earlier build may hold a recipe that doesn't pass today. `status` then says "Held",
-and `run` and `rescue` decide again, as after a crash. If the run is complete, they warn that the
-lenses may miss the tolerance, and exit with 1.
+A journal from an earlier build may hold a recipe that doesn't pass today. `status` then says
+"Held", and `run` and `rescue` decide again, as after a crash. If the run is complete, they warn
+that the lenses may miss the tolerance, and exit with 1.
 
 ## Measuring a layer
 Before you strip the lenses, measure the witness piece. Neither command needs the chamber:

@@ -216,7 +216,8 @@ test "whatever fails while a false measurement is withdrawn, it's gone if that w
   with_run(samples.hasty_json, chamber => {
     _ = condemn()
     before = true_lenses()
-    expect run_command("measure run 2 0 0").exit_code == 0
+    last_read = saved_history().run.current.low
+    expect run_command("measure run 2 {last_read} {last_read}").exit_code == 0
     expect run_command("rescue run").exit_code == 0
     printed = simulate(() => run_command("withdraw run 1")).stdout
     power_loss()
