@@ -182,7 +182,15 @@ test "whichever byte of a journal is changed, status doesn't pass over it" (from
 
 // The run is to be stripped. This returns a command that measures its top layer truly.
 fn condemn() -> Text {
-  kill_controller_after(3.6s)
+  // The chamber's rate drifts, so no fixed time is sure to fall within an exposure.
+  controller = start_command(shop.coat)
+  expect scenarios.becomes_true(10s, () => {
+    saved_history().run.phase is :exposing(open) and open.layer == 2
+  })
+
+  wait(0.3s)
+  controller.signal(:kill)
+  wait(1s)
   expect run_command("rescue run").exit_code == 1
   nm = true_lenses().coats[1].nm
   "measure run 2 {nm - 0.25} {nm + 0.25}"
