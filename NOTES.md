@@ -1,9 +1,18 @@
 # Notes
 
 ## Open questions about the spec
-- **Should withdrawing the measurement that lifted advice to strip bring the advice back?** We take
-  it that it doesn't, since a withdrawal decides nothing. The run stays interrupted, and the next
-  `run` or `rescue` decides by the wider ranges. Nothing is deposited unless a rescue passes.
+The ticket says that `set` works whenever no controller has the run, and that the next `run` follows
+its revision. The rules below come first where they clash with that.
+- **Should `set` refuse a revision that doesn't pass?** We save it, so that several layers can be
+  set in turn, but it isn't followed (rule 4). The run is held. Unless it's set to something that
+  passes first, the next `run` or `rescue` decides again, and may change any unfinished layer or
+  advise stripping.
+- **Should a revision that passes lift advice to strip?** We save it, but the advice stands
+  (rule 7). Once a measurement has lifted the advice, we take it that a new revision may take the
+  place of the rescue, as it does after a lost reading.
+- **What should `set` do to a finished layer?** We refuse any thickness but the one that it already
+  has, with exit code 2 (rules 1 and 2). That one saves a revision which changes nothing, even on a
+  complete run.
 
 ## Rules that must always hold
 1. A finished layer is never deposited again.
@@ -16,8 +25,10 @@
    measurements are true, it's within the narrowed ranges too, which are the journal's bounds.
 6. Nothing is deposited by a journal that isn't the lenses' own.
 7. After advice to strip, nothing is deposited until a measurement has narrowed a range, and a
-   rescue that passes is durable.
+   rescue that passes, or a revision that was set in its place and passes, is durable.
 8. A withdrawn measurement leaves no trace in any range.
+9. Setting one layer doesn't change what any other is still to get.
+10. A `set` that's refused records nothing, not even the interruption.
 
 ## Other rules
 - The interrupted layer may be topped up. That moves its range of thickness, and doesn't narrow it.
@@ -53,7 +64,8 @@
 - If a complete run's recipe doesn't pass, they record nothing, say that the lenses may miss the
   tolerance, and exit with 1. `status` begins with the same line, and exits with 0.
 - Only a measurement that narrows a range lifts advice to strip. The run is then interrupted, and is
-  decided afresh. While the advice stands, `status` shows the closest plan that was found.
+  decided afresh, even if that measurement is withdrawn. While the advice stands, `status` shows the
+  closest plan that was found.
 - A measurement is of a finished layer or the first unfinished one, as it is at that time. It
   narrows the layer's range to their overlap, which then moves with each reading and widens with
   each lost one. One that narrows nothing is still recorded. Their numbers start at 1, and are never
@@ -68,6 +80,15 @@
   hasn't been reached or doesn't exist, a measurement that shares no thickness with the narrowed
   range, or withdrawing one that doesn't stand. A torn last line may still be set aside. They exit
   with 3 if a controller has the run.
+- `set` saves a revision in which one layer ends at NM, even if no thickness changes. What's already
+  on the layer counts, by the middle of its narrowed range, rounded down to 0.001 nm. An untouched
+  layer that's set to 0 is left out. Revisions are numbered along with the rescues'.
+- `set` needs no chamber. It records a lost reading's interruption first, and its revision takes the
+  place of a rescue. An interrupted layer that isn't the one set still gets all that it was going
+  to. It ends with the line that `status` would begin with, and exits with 0.
+- `set` exits with 2 for a bad or negative number, NM above 1,000,000, a layer that doesn't exist,
+  or NM below what's already on the layer. A torn last line may still be set aside. It exits with 3
+  if a controller has the run.
 - A torn last line of the journal is moved to a file `torn-line-N` beside it, or `torn-line-N-2` and
   so on if that's taken. Damage anywhere else stops every command on that run, and the file is left
   as it is. So does a bad end that's too long to be one line. `status` and `history` move nothing,
