@@ -146,5 +146,5 @@ fn deposit_layer(edit log: Journal, edit connection: Link, signals: SignalQueue)
 
 fn announce(edit log: Journal, event: Event) {
   log.record(event)
-  Console.print(report.describe(event))
+  Console.print(report.describe(event, log.run))
 }

@@ -13,6 +13,7 @@ pub type Event =
   | strip(Recommendation)     // No rescue was found.
   | measurement(Measurement)  // A layer is now within this range, by the shop's own instrument.
   | withdrawal(Withdrawal)    // That measurement is no longer trusted.
+  | setting(Setting)          // The recipe is revised by hand, so that a layer ends at this.
 
 pub data Reading { step: Int, growth: Amount }
 pub data Layer { layer: Int, thickness: Range }
@@ -24,5 +25,9 @@ pub data Rescue { revision: Int, remaining: Plan }
 pub data Recommendation { closest: Plan }
 pub data Measurement { number: Int, layer: Int, thickness: Range }
 pub data Withdrawal { measurement: Int }
+
+// Its plan follows from the run, and isn't saved. It may come at almost any time, and a line that
+// long would let damage to several others pass for one torn line.
+pub data Setting { revision: Int, layer: Int, nm: Amount }
 
 pub Reading is Json

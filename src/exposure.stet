@@ -6,7 +6,7 @@ import ./thickness { Amount, Nm }
 // The chamber closes its shutter after `seconds`, or once `limit` has grown, if that's sooner.
 pub data Exposure {
   step: Int,      // counts a run's exposures from 1
-  revision: Int,  // 0 for the original recipe, and one more for each rescue
+  revision: Int,  // 0 for the original recipe, and one more for each rescue or setting
   layer: Int,     // counts from 1, at the glass
   material: Name,
   nm_per_second: Rate,

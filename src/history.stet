@@ -152,8 +152,8 @@ fn longest_next_line(run: Run) -> Size {
     longest.push(rescue)
   }
 
-  // A measurement can't start above its layer's range, but it may end anywhere. A withdrawal is
-  // shorter.
+  // A measurement can't start above its layer's range, but it may end anywhere. A withdrawal or a
+  // setting is shorter.
   if run.phase is not :exposing(_) {
     for layer in 1..=run.layer_number() {
       thickness = Range { low: run.deposited(layer).high, high: Nm.units(Int.max_value()) }

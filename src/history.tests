@@ -245,3 +245,21 @@ test "a withdrawal's line can be torn, and zeros over two of them are damage" {
 
   expect replay(bytes) fails damage and damage.line_number == told.size
 }
+
+test "a setting's line can be torn, and zeros over two of them are damage" {
+  var told = each(stopped_stories())
+  run = replay(lines_of(told).join("")).run
+  nm: thickness.Amount = if run.phase is :complete { 0 } else { thickest }
+  for later in 1..=2 {
+    told.push(:setting(events.Setting { revision: run.revision + later, layer: 6, nm }))
+  }
+
+  lines = lines_of(told)
+  var bytes = copy lines.join("").bytes
+  for edit byte in bytes[lines[..told.size].join("").size..] { byte = 0 }
+
+  expect replay(bytes).run.revision == run.revision + 1
+  for edit byte in bytes[lines[..told.size - 1].join("").size..] { byte = 0 }
+
+  expect replay(bytes) fails damage and damage.line_number == told.size
+}

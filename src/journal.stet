@@ -196,8 +196,9 @@ pub fn Journal.record(edit self, event: Event) {
       and @checksum == history.checksum_of(text, old @checksum)
   }
 
-  // The recipe that's in force changes only by a rescue, and nothing changes without a sync.
-  claim if event is not :rescue(_) { @run.revision == old @run.revision }
+  // The recipe that's in force changes only by a rescue or a setting, and nothing changes without a
+  // sync.
+  claim if event is not :rescue(_) | :setting(_) { @run.revision == old @run.revision }
   claim if succeeds { io.Appender.add returned _ }
   claim after io.Appender.add(_, _) returned _ {
     if succeeds { io.Appender.sync returned _ }
@@ -224,7 +225,7 @@ pub fn Journal.record(edit self, event: Event) {
     (@is_fit, @judged) = (true, proof_only(outlook))
   }
 
-  if event is :measurement(_) | :withdrawal(_) {
+  if event is :measurement(_) | :withdrawal(_) | :setting(_) {
     outlook = next.outlook()
     (@is_fit, @judged) = (is_fit_at(next, outlook), proof_only(outlook))
   }

@@ -129,3 +129,13 @@ test "the recipe that's in force is judged again by each measurement" {
   journal.record(:measurement(journal.run.next_measurement(1, Range.exactly(0))))
   expect journal.is_fit and read("run").history.run == journal.run
 }
+
+test "no exposure is written for a revision that was set by hand and misses its tolerance" {
+  create_example()
+  var journal = Journal.open("run")
+  journal.record(:setting(journal.run.next_setting(6, 90)))
+  expect journal.record(:exposure(journal.run.next_exposure(1))) fails Refusal.unfit_recipe
+  journal.record(:setting(journal.run.next_setting(6, 104.2)))
+  journal.record(:exposure(journal.run.next_exposure(1)))
+  expect read("run").history.run == journal.run
+}

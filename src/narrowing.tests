@@ -27,11 +27,15 @@ fn modeled(past: [Happening], withdrawn: [Int], layer: Int) -> Range {
 // Measurements are in quarters of a nanometer from the truth, so that ends often touch.
 type Quarters = Int where 0 <= it <= 12
 
+// A layer is set this far beyond what's on it, or 500 times as far.
+type Picometers = Int where -2 <= it <= 12
+
 type Step =
   | expose(share: u8, is_lost: Bool)
   | measure(layer: u8, below: Quarters, above: Quarters)
   | mismeasure(layer: u8, error: Quarters, is_high: Bool)
   | withdraw(number: u8)
+  | set(layer: u8, beyond: Picometers, is_coarse: Bool)
 
 type Trial {
   run: Run,
@@ -64,7 +68,11 @@ fn Trial.expose(edit self, share: u8, is_lost: Bool) {
     samples.apply(edit @run, :reading(Reading { step: open.step, growth }))
   }
 
-  if @run.remaining[0] == 0 { samples.apply(edit @run, :finished(@run.bounded_layer())) }
+  @finish_layers()
+}
+
+fn Trial.finish_layers(edit self) {
+  while @run.remaining.first() == 0 { samples.apply(edit @run, :finished(@run.bounded_layer())) }
 }
 
 fn Trial.reached(self) -> Int { min(@run.layer_number(), 3) }
@@ -92,6 +100,22 @@ fn Trial.withdraw(edit self, choice: u8) {
   @withdrawn.push(number)
 }
 
+fn Trial.set(edit self, choice: u8, beyond: Nm) {
+  layer = 1 + Int(choice) % 3
+  known = modeled(@past, @withdrawn, layer)
+  already = Nm.units((known.low.units + known.high.units) / 2)
+  nm = max(already + beyond, 0)
+  event: Event = :setting(events.Setting { revision: @run.revision + 1, layer, nm })
+  expect @run.allows(event) == (nm == already or (nm > already and layer > @run.finished.size))
+  if not @run.allows(event) { return }
+
+  var to_come = @run.finished.map(_ => Nm(0)) + @run.remaining.map(rest => Nm(rest))
+  to_come[layer - 1] = nm - already
+  samples.apply(edit @run, event)
+  expect @run.remaining.map(rest => Nm(rest)) == to_come[@run.finished.size..]
+  @finish_layers()
+}
+
 fn Trial.check(self) {
   numbers = List.filled_by(@taken.size, at => at + 1)
   are_true = numbers.all(number => @taken[number - 1] or @withdrawn.has(number))
@@ -116,6 +140,8 @@ test "every range is what the readings and the standing measurements give, each 
       :mismeasure(layer, error, true) => trial.measure(layer, error, error + 2)
       :mismeasure(layer, error, false) => trial.measure(layer, -error - 2, -error)
       :withdraw(number) => trial.withdraw(number)
+      :set(layer, beyond, is_coarse) =>
+        trial.set(layer, Nm.units(beyond * if is_coarse { 500 } else { 1 }))
     }
 
     trial.check()

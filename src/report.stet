@@ -1,6 +1,6 @@
 // The text that the commands print.
 import unicode
-import ./events { Event }
+import ./events { Event, Setting }
 import ./history { History }
 import ./lenses { Lenses }
 import ./recipe { Recipe }
@@ -105,12 +105,17 @@ fn prospects(run: Run, plan: events.Plan) -> Figures {
 pub fn timeline(past: History) -> Text {
   layers = past.header.recipe.layers.size.with_noun("layer", "layers")
   var text = "{past.header.at}  run {past.header.run} created, with {layers}\n"
-  for entry in past.entries { text.add("{entry.at}  {describe(entry.event)}\n") }
+  var run = Run.new(past.header.recipe)
+  for entry in past.entries {
+    run.apply(entry.event) catch _ { panic("a history's events are in order") }
+    text.add("{entry.at}  {describe(entry.event, run)}\n")
+  }
 
   text
 }
 
-pub fn describe(event: Event) -> Text {
+// `run` is as the event left it.
+pub fn describe(event: Event, run: Run) -> Text {
   match event {
     :exposure(open) =>
       "step {open.step}: {open.material} on layer {open.layer} for up to {open.seconds} s"
@@ -124,6 +129,8 @@ pub fn describe(event: Event) -> Text {
     :measurement(taken) =>
       "measurement {taken.number}: layer {taken.layer} measured at {taken.thickness.describe()} nm"
     :withdrawal(withdrawn) => "measurement {withdrawn.measurement} was withdrawn"
+    :setting(Setting { revision, layer, nm }) =>
+      "layer {layer} set to {nm} nm by revision {revision}: still to deposit {run.remaining} nm"
   }
 }
 
@@ -134,6 +141,8 @@ pub fn explain(objection: Objection) -> Text {
     :contradicts(known) =>
       "that contradicts what's known of layer {known.layer}: {known.thickness.describe()} nm"
     :not_standing(number) => "measurement {number} doesn't stand, so it can't be withdrawn"
+    :already_thicker(layer, nm) => "layer {layer} already has {nm} nm"
+    :already_finished(layer, nm) => "layer {layer} is already finished, at {nm} nm"
   }
 }
 

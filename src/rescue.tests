@@ -40,6 +40,16 @@ test "a revised recipe keeps its aim when the measurement that it went by is rep
   expect rescue_of(run) == [26, 49, 21, 35.5, 104.7]
 }
 
+test "a later rescue aims where a layer was set, and where the others were meant to end" {
+  var run = samples.interrupted(samples.antireflection(), layer: 2, seconds: 1)
+  samples.set(edit run, 6, 104.2)
+  expect centered_plan(run) == [38.66, 49.1, 21.1, 35.5, 104.2]
+  samples.set(edit run, 2, 39)
+  expect centered_plan(run) == [38.56, 49.1, 21.1, 35.5, 104.2]
+  samples.interrupt(edit run, 1)
+  expect centered_plan(run) == [38.12, 49.1, 21.1, 35.5, 104.2]
+}
+
 test "a larger doubt is made up for by the later layers" {
   run = samples.interrupted(samples.antireflection(), layer: 2, seconds: each(2, 3, 4))
   expect not holds(run, centered_plan(run), [0.0, 1.0])

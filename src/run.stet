@@ -1,6 +1,6 @@
 // What's known about one batch of lenses. Events are the only way to change it, whether they're new
 // or are replayed from the journal.
-import ./events { Event, Layer, Measurement, Plan }
+import ./events { Event, Layer, Measurement, Plan, Setting }
 import ./exposure { Exposure }
 import ./narrowing { Cut, Standing }
 import ./recipe { Recipe, Seconds }
@@ -56,12 +56,14 @@ pub type Run {
 // The event doesn't follow from those before it.
 pub data OutOfOrder {}
 
-// Why a measurement or a withdrawal can't be recorded.
+// Why a measurement, a withdrawal or a setting can't be recorded.
 pub type Objection =
   | no_such_layer(Int)
   | not_reached(Int)
   | contradicts(Layer)  // It shares no thickness with this narrowed range.
   | not_standing(Int)
+  | already_thicker(layer: Int, nm: Nm)
+  | already_finished(layer: Int, nm: Nm)
 
 pub fn Run.new(take design: Recipe) -> Run {
   claim result.outlook() == result.design.as_designed()
@@ -131,6 +133,17 @@ pub fn Run.cut(self, layer: Int) -> Cut { narrowing.deepest_cut(@standing, layer
 
 pub fn Run.next_measurement(self, layer: Int, thickness: Range) -> Measurement {
   Measurement { number: @last_measurement + 1, layer, thickness }
+}
+
+pub fn Run.next_setting(self, layer: Int, nm: Amount) -> Setting {
+  Setting { revision: @revision + 1, layer, nm }
+}
+
+// What counts toward the thickness that a layer is set to.
+fn Run.already_on(self, layer: Int) -> Nm {
+  require layer >= 1
+
+  if layer > @layer_number() { 0 } else { @narrowed(layer).middle_rounded_down() }
 }
 
 pub fn Run.next_exposure(self, seconds: Seconds) -> Exposure {
@@ -234,6 +247,13 @@ pub fn Run.objection_to(self, event: Event) -> Objection? {
     return if stands { none } else { :not_standing(withdrawn.measurement) }
   }
 
+  if event is :setting(Setting { layer, nm, .. }) {
+    if layer < 1 or layer > @design.layers.size { return :no_such_layer(layer) }
+    already = @already_on(layer)
+    if layer <= @finished.size and nm != already { return :already_finished(layer, already) }
+    return if nm < already { :already_thicker(layer, already) } else { none }
+  }
+
   :measurement(Measurement { layer, thickness, .. }) = event else return none
   if layer < 1 or layer > @design.layers.size { return :no_such_layer(layer) }
   if layer > @layer_number() { return :not_reached(layer) }
@@ -261,11 +281,14 @@ pub fn Run.allows(self, event: Event) -> Bool {
       and taken.number == @last_measurement + 1
       and @objection_to(event) is none
     :withdrawal(_) => @phase is not :exposing(_) and @objection_to(event) is none
+    :setting(setting) => @phase is not :exposing(_)
+      and setting.revision == @revision + 1
+      and @objection_to(event) is none
   }
 }
 
 spec fn moves_outlook(event: Event) -> Bool {
-  event is :interrupted(_) | :rescue(_) | :measurement(_) | :withdrawal(_)
+  event is :interrupted(_) | :rescue(_) | :measurement(_) | :withdrawal(_) | :setting(_)
 }
 
 pub fn Run.apply(edit self, event: Event) {
@@ -353,17 +376,17 @@ pub fn Run.apply(edit self, event: Event) {
     @current == old @current and @remaining == old @remaining and @revision == old @revision
   }
 
-  // A lost reading stops all deposition until a rescue, and so does a strip.
+  // A lost reading stops all deposition until a rescue or a setting, and so does a strip.
   claim if succeeds and old @phase is :exposing(_) { event is :reading(_) | :interrupted(_) }
   claim if succeeds and event is :interrupted(_) { @phase is :interrupted }
   claim if succeeds and old @phase is :interrupted {
-    event is :rescue(_) | :strip(_)
+    event is :rescue(_) | :strip(_) | :setting(_)
       or (event is :measurement(_) | :withdrawal(_) and @phase == old @phase)
   }
 
   claim if succeeds and event is :strip(_) { @phase is :condemned(_) }
   claim if succeeds and old @phase is :condemned(_) | :complete {
-    event is :measurement(_) | :withdrawal(_)
+    event is :measurement(_) | :withdrawal(_) or (event is :setting(_) and @phase == old @phase)
   }
 
   // Advice to strip is lifted by just the measurements that narrow a range, and a decision is then
@@ -423,6 +446,15 @@ pub fn Run.apply(edit self, event: Event) {
     }
     :withdrawal(withdrawn) =>
       @standing.retain(measurement => measurement.number != withdrawn.measurement)
+    :setting(Setting { revision, layer, nm }) => {
+      if layer > @finished.size {
+        @remaining[layer - @layer_number()] = nm - @already_on(layer)
+      }
+
+      if layer == @layer_number() { @assumed = @narrowed(layer) }
+      if @phase is :interrupted { @phase = :ready }
+      @revision = revision
+    }
   }
 }
 

@@ -143,3 +143,38 @@ test "a measurement is out of order with the wrong number, or during an exposure
   expose(edit run, 1)
   expect not run.allows(:measurement(next))
 }
+
+test "a layer that's set counts the middle of its range, rounded down" {
+  var run = in_doubt()
+  run.apply(:rescue(Rescue { revision: 2, remaining: [0.001, 50, 20, 35, 105] }))
+  samples.interrupt(edit run, 1)
+  expect run.narrowed(2) == Range { low: 20, high: 22.001 }
+  samples.set(edit run, 2, 30)
+  expect run.remaining == [9, 50, 20, 35, 105] and run.revision == 3 and run.phase is :ready
+}
+
+test "a layer can't be set below what's on it, or changed once it's finished" {
+  run = in_doubt()
+  (layer, nm, objection): (Int, Amount, Objection?) = each(
+    (2, 21, none),
+    (3, 0, none),
+    (6, 1_000_000, none),
+    (1, 13.7, none),
+    (2, 20.999, :already_thicker(2, 21)),
+    (1, 13.699, :already_finished(1, 13.7)),
+    (1, 13.701, :already_finished(1, 13.7)),
+    (0, 0, :no_such_layer(0)),
+    (7, 0, :no_such_layer(7)),
+  )
+
+  event: Event = :setting(run.next_setting(layer, nm))
+  expect run.objection_to(event) == objection and run.allows(event) == (objection is none)
+}
+
+test "a setting is out of order with the wrong revision, or during an exposure" {
+  var run = partway()
+  next = run.next_setting(6, 100)
+  expect not run.allows(:setting(Setting { ..next, revision: each(0, 2) }))
+  expose(edit run, 1)
+  expect not run.allows(:setting(next))
+}

@@ -4,7 +4,7 @@ import ./events { Event, Reading }
 import ./history { Entry, Header }
 import ./recipe { Recipe }
 import ./run { Run }
-import ./thickness { Nm, Range }
+import ./thickness { Amount, Nm, Range }
 
 pub const antireflection_json: [u8] = embed "../examples/antireflection.json"
 
@@ -69,6 +69,10 @@ pub fn interrupt(edit run: Run, seconds: recipe.Seconds) {
 
 pub fn measure(edit run: Run, layer: Int, low: Nm, high: Nm) {
   apply(edit run, :measurement(run.next_measurement(layer, Range { low, high })))
+}
+
+pub fn set(edit run: Run, layer: Int, nm: Amount) {
+  apply(edit run, :setting(run.next_setting(layer, nm)))
 }
 
 // The lines of a journal with the right checksums, whatever it says.

@@ -22,6 +22,8 @@ pub fn Range.is_narrowed_by(self, other: Range) -> Bool { other.low > @low or ot
 
 pub fn Range.middle(self) -> F64 { (F64(@low) + F64(@high)) / 2.0 }
 
+pub fn Range.middle_rounded_down(self) -> Nm { @low + (@high - @low).div(2, :down) }
+
 const sample_spacing: Nm = 0.25
 
 // The thicknesses that are sampled across this range.
