@@ -90,9 +90,9 @@ pub fn recover(edit log: Journal) {
   }
 }
 
-// Records a measurement or a withdrawal, and leaves any decision to `recover`.
+// Records a measurement, a withdrawal or a setting, and leaves any decision to `recover`.
 pub fn amend(edit log: Journal, event: Event) {
-  require event is :measurement(_) | :withdrawal(_)
+  require event is :measurement(_) | :withdrawal(_) | :setting(_)
 
   // If it's refused, nothing is recorded. Otherwise only an interruption comes with it.
   claim if (old log.run).objection_to(event) is not none { fails and Journal.record never called }

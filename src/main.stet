@@ -14,7 +14,7 @@ import ./link { Link }
 import ./recipe { Recipe }
 import ./report
 import ./run { Objection }
-import ./thickness { Nm, Range }
+import ./thickness { Amount, Nm, Range }
 import ./tolerance
 
 // The chamber is only ever asked for an exposure that the journal has just accepted and synced.
@@ -45,6 +45,7 @@ type Command =
   // say how thick a layer is now, in nm
   | measure(run: cli.File, layer: Int, low: Measured, high: Measured)
   | withdraw(run: cli.File, number: Int)  // stop trusting a measurement
+  | set(run: cli.File, layer: Int, nm: Amount)  // revise the recipe, so that a layer ends at NM nm
   | status(run: cli.File)  // show a run's layers, its recipe and what it will reflect
   | history(run: cli.File)  // list all that has happened in a run
   | chamber(chamber: cli.File, Simulation)  // simulate a chamber, with its lenses in a folder
@@ -128,6 +129,13 @@ fn withdraw_measurement(folder: Path, number: Int) -> Exit {
   :ok
 }
 
+fn set_layer(folder: Path, layer: Int, nm: Amount) -> Exit {
+  var log = Journal.open(folder)
+  controller.amend(edit log, :setting(log.run.next_setting(layer, nm)))
+  print_headline(log)
+  :ok
+}
+
 fn print_headline(log: Journal) {
   Console.print(report.headline(log.run, has_controller: false, may_miss: not log.is_fit))
 }
@@ -161,6 +169,7 @@ fn perform(command: Command) -> Exit {
     :rescue(folder) => decide_rescue(folder.path())
     :measure(folder, layer, low, high) => measure_layer(folder.path(), layer, low, high)
     :withdraw(folder, number) => withdraw_measurement(folder.path(), number)
+    :set(folder, layer, nm) => set_layer(folder.path(), layer, nm)
     :status(folder) => show_status(folder.path())
     :history(folder) => print(report.timeline(journal.read(folder.path()).history))
     :chamber(folder, simulation) => simulate_chamber(folder.path(), simulation.speed)
