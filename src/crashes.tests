@@ -261,3 +261,57 @@ test "if a withdrawal races a controller, nothing is deposited by the recipe tha
     check_rules()
   })
 }
+
+// The run has lost a reading in its first layer, and this is enough to rescue it.
+const set_first_layer = "set run 1 16.2"
+
+test "a killed run is set by hand, and finished by that revision" {
+  with_run(samples.hasty_json, _ => {
+    kill_controller_after(0.5s)
+    expect run_command(set_first_layer).stdout.ends_with("Ready for layer 1 of 2, by revision 1.\n")
+    expect run_command(shop.coat) == scenarios.CommandResult {
+      stdout: """
+        layer 1 finished at 12.900 to 19.500 nm
+        layer 2 finished at 123.000 nm
+        Complete, by revision 1.
+
+        """,
+    }
+
+    check_lenses_are_good()
+  })
+}
+
+test "whatever fails while a layer is set, what's printed is durable" {
+  with_run(samples.hasty_json, chamber => {
+    kill_controller_after(0.5s)
+    printed = simulate(() => run_command(set_first_layer)).stdout
+    power_loss()
+    expect saved_history().run.revision == 1 or not printed.contains(" set to ")
+    check_recovery(chamber)
+  })
+}
+
+test "of two settings at once, neither undoes the other" {
+  with_run(samples.hasty_json, _ => {
+    kill_controller_after(0.5s)
+    commands = [set_first_layer, "set run 2 122"]
+    results = simulate(only: [], () => tasks.map_index(2, at => run_command(commands[at])))
+    saved = results.count(result => result.exit_code == 0)
+    expect saved > 0 and saved + results.count(result => result.exit_code == 3) == 2
+    run = saved_history().run
+    expect run.revision == saved and saved_history().entries.size == 2 + saved
+    expect run.remaining[0] == if results[0].exit_code == 0 { 12.9 } else { 16 }
+    expect run.remaining[1] == if results[1].exit_code == 0 { 122 } else { 123 }
+  })
+}
+
+test "if a setting that doesn't pass races a controller, nothing is deposited by it" {
+  with_run(samples.hasty_json, _ => {
+    commands = ["set run 1 26", shop.coat]
+    results = simulate(only: [], () => tasks.map_index(2, at => run_command(commands[at])))
+    told = saved_history().entries.map(entry => entry.event)
+    expect not told.any(event => event is :exposure(open) and open.revision == 1)
+    if results[1].exit_code == 0 { check_lenses_are_good() } else { check_rules() }
+  })
+}

@@ -1,7 +1,7 @@
 #!/usr/bin/env python3
-"""Kills the controller a dozen times in a filter of 101 layers and 202 colors, and then works out
-what the true lenses reflect. It also times a search that can't succeed, which is the slowest kind,
-and then saves those lenses by measuring them.
+"""Kills the controller a dozen times in a filter of 101 layers and 202 colors, sets its top layer
+by hand, and then works out what the true lenses reflect. It also times a search that can't succeed,
+which is the slowest kind, and then saves those lenses by measuring them.
 """
 import json
 import math
@@ -86,8 +86,14 @@ def rescued_again_and_again(run, recipe):
     for layer in range(4, 64, 5):
         kill_in_exposure(run, layer)
         assert coat("rescue", run).returncode == 0
+
+    rescued_nm = last_event(run)["rescue"]["remaining"][-1]
+    assert coat("set", run, "101", "1000000").returncode == 0
+    result = coat("set", run, "101", f"{rescued_nm:.3f}")
+    assert result.stdout.endswith("by revision 14.\n"), result.stdout
     assert coat("run", run, "--chamber", f"{run}-bench").returncode == 0
     assert coat("history", run).stdout.count("rescued by revision") == 12
+    assert true_coats(run)[-1]["nm"] == rescued_nm
     check_lenses(run, recipe)
 
 
