@@ -240,8 +240,30 @@ spec fn could_become(was: [Nm], now: [Nm], phase: Phase, event: Event) -> Bool {
   }
 }
 
+// Whether a layer ends at `nm` if it gets this much more. A range goes by its middle, rounded down.
+spec fn Run.is_reached_by(self, layer: Int, nm: Nm, more: Nm) -> Bool {
+  if layer < 1 or layer > @finished.size + 1 { return more == nm }
+  known = @narrowed(layer)
+  0 <= (known.low + more - nm).units + (known.high + more - nm).units <= 1
+}
+
 // It counts an exposure that hasn't been read, so an interruption doesn't change the answer.
 pub fn Run.objection_to(self, event: Event) -> Objection? {
+  // Any layer that exists can be set, unless that would take material off it or alter a finished
+  // one.
+  claim if event is :setting(Setting { layer, nm, .. }) {
+    (result is none)
+      == (1 <= layer <= @design.layers.size
+        and if layer <= @finished.size {
+          @is_reached_by(layer, nm, 0)
+        } else {
+          if layer == @finished.size + 1 {
+            known = @narrowed(layer)
+            nm.units * 2 + 1 >= known.low.units + known.high.units
+          }
+        })
+  }
+
   if event is :withdrawal(withdrawn) {
     stands = @standing.any(measurement => measurement.number == withdrawn.measurement)
     return if stands { none } else { :not_standing(withdrawn.measurement) }
@@ -374,6 +396,26 @@ pub fn Run.apply(edit self, event: Event) {
   // Neither changes what the readings give, or the recipe.
   claim if event is :measurement(_) | :withdrawal(_) {
     @current == old @current and @remaining == old @remaining and @revision == old @revision
+  }
+
+  // A setting is the next revision. Its layer ends where it says, and no other layer gets more or
+  // less than it was going to.
+  claim if succeeds and event is :setting(Setting { layer, nm, .. }) {
+    @revision == old @revision + 1
+      and @current == old @current
+      and (if layer <= @finished.size { @is_reached_by(layer, nm, 0) })
+      and every at, more in @remaining {
+        if @finished.size + 1 + at == layer {
+          @is_reached_by(layer, nm, more)
+        } else {
+          more == old @remaining[at]
+        }
+      }
+  }
+
+  // It takes the place of a rescue that's due, and otherwise leaves a run where it stands.
+  claim if succeeds and event is :setting(_) {
+    @phase == if old @phase is :interrupted { :ready } else { old @phase }
   }
 
   // A lost reading stops all deposition until a rescue or a setting, and so does a strip.
