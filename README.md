@@ -23,7 +23,7 @@ rescues it:
 
 Ctrl-C, SIGTERM or SIGHUP pauses `run` after its next reading, so no rescue is needed. The exit code
 is 1 if the lenses should be stripped or a recipe misses its tolerance, 2 for a bad command,
-recipe or measurement, and 3 for trouble with the disk, the journal or the chamber.
+recipe, measurement or setting, and 3 for trouble with the disk, the journal or the chamber.
 
 A journal from an earlier build may hold a recipe that doesn't pass today. `status` then says
 "Held", and `run` and `rescue` decide again, as after a crash. If the run is complete, they warn
@@ -43,6 +43,20 @@ next `run` or `rescue` decides afresh.
 **A measurement is trusted until it's withdrawn.** One that contradicts the layer's range is
 refused, but a wrong one inside it can get bad lenses called good. Once it's withdrawn, every range
 is as if it had never been taken, and a recipe that relied on it is held until it's decided again.
+
+## Setting a layer by hand
+Whenever no controller has the run, you can say where a layer should end. It needs no chamber:
+
+    $coat set batch 6 104.2                # save a revision in which layer 6 ends at 104.2 nm
+
+What's already on the layer counts, by the middle of its narrowed range. Every other layer still
+gets what it was going to, and an untouched layer that's set to 0 is left out. After a crash, the
+revision takes the place of a rescue. You can't take material off a layer, or change a finished one.
+
+**Read the last line, since `set` exits with 0 even if its revision won't be followed.** If it says
+"Held", the revision misses the tolerance. Set it right, or the next `run` or `rescue` will replace
+it, as after a crash, and may advise stripping. Advice to strip stands whatever you set, until a
+measurement lifts it.
 
 ## A recipe
 [examples/antireflection.json](examples/antireflection.json) is one. Lengths have up to three
@@ -99,12 +113,13 @@ and 100%.
 - The chamber is only sent an exposure that the journal has just accepted and synced, and only once.
   The journal accepts one only for the first unfinished layer, in that layer's material, by the
   recipe that's in force. A revised recipe comes into force only once it's been written and synced.
-- Once a reading is lost, no exposure is accepted before a rescue. After a recommendation to strip,
-  none is accepted until a measurement has narrowed a range, and a rescue has followed it.
+- Once a reading is lost, no exposure is accepted before a rescue or a setting. After a
+  recommendation to strip, none is accepted until a measurement has narrowed a range, and a rescue
+  or a setting has followed it.
 - `run` records and sends nothing if the chamber says that its lenses are another run's, or its
   count of exposures or its stamp of the last one contradicts the journal.
 - No event alters what's recorded of a finished layer, whether it's new or replayed. That includes
-  measurements and withdrawals.
+  measurements, withdrawals and settings.
 - If the true thicknesses are within the readings' ranges before an event, they are after it. That
   assumes a chamber that reads exactly, and deposits at most 10% too fast and only what it's asked.
   The simulator is proved to keep to that rate, and to report just what it deposited.
@@ -119,11 +134,20 @@ and 100%.
 - A measurement or a withdrawal that's refused records no event, not even an interruption. Which
   ones are refused is only tested.
 
+**Setting a layer**
+- A setting is the next revision. What its layer is still to get, added to the middle of its
+  narrowed range rounded down, is just the thickness that was set. What any other layer is still to
+  get doesn't change.
+- The run objects to a setting just if its layer doesn't exist, already has more, or is finished at
+  another thickness. No event is then recorded, not even an interruption. That a bad number or a
+  busy run records nothing is only tested.
+
 **Tolerance**
 - Neither a rescue nor an exposure is written unless its recipe passes the test. That's checked when
-  a rescue is written, after each measurement or withdrawal, and whenever `run` or `rescue` reads
-  the journal back. The test is of the narrowed ranges. Unless it's interrupted again or its
-  measurements change, a run ends within just the ranges that were tested.
+  a rescue is written, after each measurement, withdrawal or setting, and whenever `run` or `rescue`
+  reads the journal back. A setting is written whether or not it passes. The test is of the narrowed
+  ranges. Unless it's interrupted again, a layer is set or its measurements change, a run ends
+  within just the ranges that were tested.
 - Unless it fails, recovery leaves a run complete, to be stripped, or ready with a recipe that
   passes. It records nothing for a run that's ready with one already.
 - A recipe passes only if both bounds are within the limits at every tested color. That the bounds
