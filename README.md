@@ -109,6 +109,10 @@ that each pass less than about 1e-11 of the light, a float can't follow it. The 
 and 100%.
 
 ## What's proved
+What's proved of the true thicknesses assumes that the chamber holds the run's own lenses, reads
+exactly, and deposits only what it's asked, at most 10% too fast. The simulator is proved to keep to
+that rate, and to report just what it deposited.
+
 **Depositing**
 - The chamber is only sent an exposure that the journal has just accepted and synced, and only once.
   The journal accepts one only for the first unfinished layer, in that layer's material, by the
@@ -117,66 +121,66 @@ and 100%.
   recommendation to strip, none is accepted until a measurement has narrowed a range, and a rescue
   or a setting has followed it.
 - `run` records and sends nothing if the chamber says that its lenses are another run's, or its
-  count of exposures or its stamp of the last one contradicts the journal.
-- No event alters what's recorded of a finished layer, whether it's new or replayed. That includes
-  measurements, withdrawals and settings.
-- If the true thicknesses are within the readings' ranges before an event, they are after it. That
-  assumes a chamber that reads exactly, and deposits at most 10% too fast and only what it's asked.
-  The simulator is proved to keep to that rate, and to report just what it deposited.
+  count of exposures or its stamp of the last one contradicts the journal. That doesn't prove that
+  the lenses are the run's own. Until the first reading is saved, any bare lenses are accepted, even
+  if a measurement says that the first layer has begun.
+- Nothing alters a finished layer's "deposited nm", not even a measurement, a withdrawal or a
+  setting.
+- The true thicknesses stay within the ranges that the readings give, from each event to the next.
 
-**Measuring**
-- With such a chamber, a measurement that's true when it's taken stays true as it's carried forward.
-  If all that stand are true, so is every narrowed range.
-- A narrowed range is just the thicknesses that the readings and the standing measurements allow.
-  No measurement changes another, and a withdrawal removes just its own, so it leaves no trace in a
-  range. No number is used twice.
-- Advice to strip is lifted by just the measurements that narrow a range.
-- A measurement or a withdrawal that's refused records no event, not even an interruption. Which
-  ones are refused is only tested.
-
-**Setting a layer**
-- A setting is the next revision. What its layer is still to get, added to the middle of its
-  narrowed range rounded down, is just the thickness that was set. What any other layer is still to
-  get doesn't change.
-- The run objects to a setting just if its layer doesn't exist, already has more, or is finished at
-  another thickness. No event is then recorded, not even an interruption. That a bad number or a
-  busy run records nothing is only tested.
+**Measuring and setting**
+- A measurement that's true when it's taken stays true as its layer grows. If all that haven't been
+  withdrawn are true, so is every narrowed range.
+- A narrowed range is just the thicknesses that the readings and those measurements allow. No
+  measurement changes another or reuses its number, and a withdrawn one leaves no trace in a range.
+- A measurement lifts advice to strip if it narrows a range, and not otherwise.
+- A setting is the next revision. Its layer is to end at the thickness that was set, counting from
+  the middle of its narrowed range, rounded down. What any other layer is still to get doesn't
+  change.
+- A setting is refused if its layer doesn't exist, already has more, or is finished at another
+  thickness. Nothing else about the layers gets it refused.
+- Those refusals record nothing, not even an interruption. Nor does a measurement or a withdrawal
+  that's refused because of what the journal says.
 
 **Tolerance**
-- Neither a rescue nor an exposure is written unless its recipe passes the test. That's checked when
-  a rescue is written, after each measurement, withdrawal or setting, and whenever `run` or `rescue`
-  reads the journal back. A setting is written whether or not it passes. The test is of the narrowed
-  ranges. Unless it's interrupted again, a layer is set or its measurements change, a run ends
-  within just the ranges that were tested.
-- Unless it fails, recovery leaves a run complete, to be stripped, or ready with a recipe that
-  passes. It records nothing for a run that's ready with one already.
-- A recipe passes only if both bounds are within the limits at every tested color. That the bounds
-  enclose every thickness is only tested, so some sample coatings have to be within the limits too.
-- Colors are tested at both edges of each band and at most a step apart. Each uncertain layer is
-  sampled at both ends of its range and at most 0.25 nm apart, while the others are at their
-  middles, and at each of two combinations of their ends.
-- With up to 12 uncertain layers, those two are the dimmest and the brightest of all. So a recipe
-  that passes is within tolerance at every combination of the ends.
-- These proofs take the program's own formula for reflection as given. They say nothing of a color
-  that isn't tested.
+
+A recipe has to be within tolerance at every tested color, and at every thickness in the narrowed
+ranges. These parts of that rule are proved. They take the program's own formula for reflection as
+given, and say nothing of a color that isn't tested.
+- Neither a rescue nor an exposure is written unless its recipe passes the test, on the narrowed
+  ranges as they then are. A setting is written whether or not it passes.
+- A run ends with just the ranges that were tested, unless it's interrupted again, a layer is set or
+  its measurements change.
+- Deciding after a crash leaves a run complete, to be stripped, or ready with a recipe that passes,
+  unless it stops with an error. A run that's already ready with such a recipe is left alone.
+- Colors are tested at both edges of each band, and at most a step apart.
+- With up to 12 uncertain layers, a recipe that passes is within tolerance at every combination of
+  the ends of their ranges.
+- With any number, it's within tolerance as each one crosses its range in steps of at most 0.25 nm,
+  while the others are at their middles, or at either of two combinations of their ends.
+- A recipe passes only if the test's two bounds for each color are within the limits. That every
+  other combination of thicknesses lies between those bounds is only tested.
 
 **The journal**
 - Recording an event adds just one line, which says that event and continues the checksums. Read
   back at that place, the line gives the same event, which is applied in the same way. A journal
   that's opened goes on from all the whole lines in its file, and adds to that file.
-- These proofs are about one line or one call. They stop at the calls that write and sync.
+- These proofs cover one line at a time, and trust the system to write and sync as it's asked.
 
 ## What's only tested
 - The optics, against the textbook's matrix method.
 - That the bounds enclose every combination of thicknesses, and how closely. They're compared with a
   search by the textbook's method, and their geometry with single points that take the same steps.
 - That the search finds a rescue where there is one. It may miss one, and then recommends stripping.
+- That `measure`, `withdraw` and `set` record the numbers that you typed, and record nothing for a
+  bad number or a busy run.
 - Which measurements and withdrawals are refused, against a slow model that also checks every range.
 - That sensitive layers are read most often.
 - That a whole journal survives a restart, and that damage is told from a torn last line. A journal
   that was cut short, or whose end was wiped and looks like one line, can't be told from a shorter
-  one. Only `run` notices that, by asking the chamber, so `status` and `rescue` go by what's left.
+  one. `run` notices only if it has lost an exposure that the chamber carried out. Otherwise every
+  command goes by what's left, so a lost withdrawal or setting is undone.
 - That stamps tell two copies of a run apart.
-- That messages cross the socket unchanged, and what the commands print.
+- That messages cross the socket unchanged, what the commands print, and their exit codes.
 - That the true lenses stay within the journal's bounds and end up in tolerance, through kills,
   power cuts, torn writes, failing disks and two controllers at once.
