@@ -80,3 +80,71 @@ README.md or NOTES.md allows each of these, and each can cost a batch.
 - A million colors (0.7 s for `status`), 1,001 layers (0.1 s for a rescue) and a range of 1 mm
   (10 s). A whole run of a 41-layer infrared mirror, with 501 colors and up to 600 s between
   readings, took 87 s at the chamber's top speed, beside five hours of real depositing.
+
+## 2027-01-09, at daff399
+Two more bugs, both seen in the built program. The code is the same as in the review above.
+
+### Bugs, worst first
+**1. A layer grows after a true measurement, and the bad lenses are called good.** It takes a
+chamber that stalls during an exposure and later comes back. Give the example
+`"readings": {"shortest_seconds": 10, "longest_seconds": 10}`, and start `chamber bench --speed 20`.
+
+    coat run batch --chamber bench   # SIGSTOP the chamber in step 2, so that `run` times out
+    coat inspect bench               # layer 1 has 3.105 nm
+    coat measure batch 1 3.005 3.205 # which is true. Then SIGCONT the chamber
+    coat inspect bench               # 6.141 nm: the lost exposure has landed after all
+    coat run batch --chamber bench
+
+- Right: layer 1's range still holds the truth, or else the run is refused or warned of (rules 3 and
+  5 in NOTES.md). README.md says that a measurement that's true when it's taken stays true as its
+  layer grows, and nothing says to wait for the chamber before measuring.
+- Got: "Complete, by revision 1.", exit code 0 and no warning. `status` gives layer 1 as 13.650 to
+  13.750 nm, and at most 0.0918% at 460 nm. It has 16.686 nm, and reflects 0.514% there, where 0.15%
+  is allowed.
+
+A chamber that was stopped just before it got the order added nothing.
+
+**2. Lenses are to be stripped though their own recipe still passes, unchanged.** Use the example's
+glass and materials, with:
+
+    "layers": [{"material": "MgF2", "nm": 99.6}, {"material": "TiO2", "nm": 58.5}],
+    "tolerance": [
+      {"from_nm": 680, "to_nm": 680, "min_percent": 36.4},
+      {"from_nm": 430, "to_nm": 430, "min_percent": 31.2, "max_percent": 32.9}],
+    "readings": {"shortest_seconds": 10, "longest_seconds": 10}
+
+Kill `run` in its first exposure, which leaves 0 to 11 nm, and run `rescue`.
+
+- Right: a rescue, since the search keeps near the old recipe, and that recipe itself passes. On a
+  copy that's taken before `rescue`, `set copy 2 58.5` changes no thickness and says "Ready". That
+  run ends with the true lenses in tolerance.
+- Got: "no rescue was found: strip the lenses" and exit code 1. With a *stricter* tolerance, which
+  adds `"max_percent": 40` at 680 nm, the same crash is rescued.
+
+It's akin to bug 2 above, but here nothing had to change. It also happens with one layer to go:
+58.5 nm of TiO2, for at least 31.72% at 510 nm and 30.29% at 690 nm, with 5 s between readings. It
+takes tight limits. I set those of up to six colors within 0.1 points of what the unchanged recipe
+reflects after a crash, and 5,449 of 93,373 such runs were stripped. None was, of 81,877 mirrors
+with just one band.
+
+### A gap for the owner to decide
+- **Should a layer be read more often when its recipe is close to a limit?** NOTES.md goes by a
+  band's width, so "at least 29.6%" counts as 70 points of room. 58.5 nm of TiO2, for at least that
+  from 450 to 700 nm, has only 0.3 points, and is read every 10 s, the longest allowed. A crash then
+  leaves 3.3 nm of doubt, no plan passes, and the lenses are stripped. With `longest_seconds` 1 the
+  same crash is rescued. SPEC.md asks for readings "most often during sensitive layers".
+
+### What else was tried, and held
+- The bounds of 27,950 degenerate coatings, with equal indexes, films of air, exact quarter and half
+  waves, and ranges of over a whole turn. Also those of 1,476 band-pass filters, with up to 20
+  uncertain layers. A separate search by the matrix method found nothing outside them. With a dozen
+  or more uncertain layers, a measurement can loosen a bound, by up to 0.6 points here. I didn't see
+  that change a verdict.
+- 2,344 rescues and strips of band-pass filters that crashed up to 16 times. The 140 runs that were
+  completed met their limits at the colors that I checked. The slowest strip took 54 s, with 95
+  layers and 15 crashes. Giving up on 301 layers after one crash took 7 s.
+- A journal of 615,700 lines (0.2 s for `status`, `history` or `rescue`).
+- Recipes with repeated fields, nulls, a byte-order mark or CRLF, or given twice or through a pipe.
+  Materials whose names look like a journal's syntax. The largest and smallest whole numbers.
+- Options in any order, and one folder for both a run and its chamber. Callers that send the chamber
+  junk and hang up. A journal that's a symbolic link to another folder is refused, with exit code 3.
