@@ -101,3 +101,9 @@ pub const hasty_json = """
    "tolerance": [\{"from_nm": 550, "to_nm": 550, "max_percent": 0.5}],
    "readings": \{"shortest_seconds": 1, "longest_seconds": 1}}
   """
+
+// The example, with readings exactly 10 s apart.
+pub fn seldom_read_json() -> List<u8> {
+  readings = `"readings": {"shortest_seconds": 10, "longest_seconds": 10}`
+  antireflection_json.replace(`"tolerance"`, "{readings}, \"tolerance\"")
+}
