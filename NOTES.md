@@ -46,6 +46,9 @@ its revision. The rules below come first where they clash with that.
 - A chamber's folder holds one batch of lenses, which belongs to the first run that deposits there.
   A copy of that run's folder is refused there once the other copy has deposited without it.
   The chamber serves one controller at a time, and closes its shutter early if that one hangs up.
+- If a chamber stalls for over a second with its shutter open, and comes back to find its controller
+  gone, that exposure adds nothing and isn't counted. It doesn't matter whether the controller timed
+  out or was killed. Nor does an order add anything if its controller left before it was read.
 - Until a run has saved its first reading, any chamber with bare lenses is accepted for it.
 - A controller waits 5 s for a chamber to start, and 30 s for an answer that's due.
 - `new` refuses a recipe that misses its own tolerance, and a folder that already has a run.

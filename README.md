@@ -44,6 +44,13 @@ next `run` or `rescue` decides afresh.
 refused, but a wrong one inside it can get bad lenses called good. Once it's withdrawn, every range
 is as if it had never been taken, and a recipe that relied on it is held until it's decided again.
 
+**`measure` can't always know that an exposure is over,** since it doesn't ask the chamber. A
+chamber that stalls with its shutter open, until after `run` has timed out, adds nothing for that
+exposure. But one that has closed its shutter and is slow to save the lenses still adds it, perhaps
+after you've measured, and bad lenses can then be called good. It's safe to measure if the last
+`run` paused or completed, or once the chamber's process has exited. So after a crash or a timeout,
+stop the chamber and wait for it to exit before you measure.
+
 ## Setting a layer by hand
 Whenever no controller has the run, you can say where a layer should end. It needs no chamber:
 
@@ -129,8 +136,9 @@ that rate, and to report just what it deposited.
 - The true thicknesses stay within the ranges that the readings give, from each event to the next.
 
 **Measuring and setting**
-- A measurement that's true when it's taken stays true as its layer grows. If all that haven't been
-  withdrawn are true, so is every narrowed range.
+- A measurement that's true when it's taken stays true as its layer grows, provided that the last
+  exposure was over by then. If all that haven't been withdrawn are true, so is every narrowed
+  range.
 - A narrowed range is just the thicknesses that the readings and those measurements allow. No
   measurement changes another or reuses its number, and a withdrawn one leaves no trace in a range.
 - A measurement lifts advice to strip if it narrows a range, and not otherwise.
@@ -180,6 +188,7 @@ given, and say nothing of a color that isn't tested.
   that was cut short, or whose end was wiped and looks like one line, can't be told from a shorter
   one. `run` notices only if it has lost an exposure that the chamber carried out. Otherwise every
   command goes by what's left, so a lost withdrawal or setting is undone.
+- That a chamber which stalls with its shutter open adds nothing once its controller has gone.
 - That stamps tell two copies of a run apart.
 - That messages cross the socket unchanged, what the commands print, and their exit codes.
 - That the true lenses stay within the journal's bounds and end up in tolerance, through kills,

@@ -13,6 +13,11 @@ import ./protocol { Channel, Greeting, Order }
 // How many times faster than real time the simulation runs.
 pub type Speed = Int where 1 <= it <= 1_000_000
 
+// While its shutter is open, the chamber keeps looking whether its controller is still there. A
+// long gap between two looks means that it has stalled. Both are in real time.
+const time_between_looks = 250ms
+const shortest_stall = 1s
+
 type Chamber { folder: Path, speed: Speed, lenses: Lenses }
 
 pub fn read_lenses(folder: Path) -> Lenses {
@@ -71,7 +76,7 @@ fn Chamber.obey(edit self, edit channel: Channel) {
     if not @lenses.accepts(order) { fail error.other("its order was stale, or another run's") }
     drift: Drift = Random.below(2 * max_drift_per_mille + 1) - max_drift_per_mille
     full_ms = lenses.shutter_ms(order.exposure, drift)
-    open_ms = @hold_shutter_open(channel.connection, full_ms)
+    open_ms = @hold_shutter_open(channel.connection, full_ms) else return
     growth = lenses.growth_after(order.exposure, drift, open_ms)
     @lenses.deposit(order, growth)
     as_cleanup(() => save_lenses(@folder, @lenses))
@@ -80,17 +85,36 @@ fn Chamber.obey(edit self, edit channel: Channel) {
   }
 }
 
-// Returns the simulated time that it was open for. A controller says nothing during an exposure, so
-// whatever the connection does is taken for a hang-up, and closes the shutter early.
-fn Chamber.hold_shutter_open(self, connection: net.Conn, full_ms: Size) -> Size {
+// Returns the simulated time that it was open for, or none if the exposure is to add nothing.
+// That's when the controller may have left long ago, since the lenses may have been measured by
+// now.
+fn Chamber.hold_shutter_open(self, connection: net.Conn, full_ms: Size) -> Size? {
   opened = Clock.monotonic()
-  (_, timer) = tasks.race(
-    () => {
-      _ = connection.next() catch _ { none }
-    },
-    () => tasks.sleep(Duration.from_ms(full_ms) / @speed),
-  )
+  if has_hung_up(connection) { return none }
 
-  if timer is :woke { return full_ms }
-  min(((Clock.monotonic() - opened) * @speed).ms(), full_ms)
+  closes = opened + Duration.from_ms(full_ms) / @speed
+  var last_seen = opened
+  while last_seen < closes {
+    (_, timer) = tasks.race(
+      () => {
+        _ = connection.next() catch _ { none }
+      },
+      () => tasks.sleep(min(closes - last_seen, time_between_looks)),
+    )
+
+    // A stall can come at any line, so the clock is read on both sides of the look.
+    now = Clock.monotonic()
+    if timer is not :woke or has_hung_up(connection) {
+      if Clock.monotonic() - last_seen > shortest_stall { return none }
+      return min(((now - opened) * @speed).ms(), full_ms)
+    }
+
+    last_seen = now
+  }
+
+  full_ms
 }
+
+// A controller says nothing during an exposure, so whatever the connection does is taken for a
+// hang-up, and closes the shutter early.
+fn has_hung_up(connection: net.Conn) -> Bool { not net.read_would_block(connection) }
