@@ -240,3 +240,20 @@ test "lenses that were saved without a stamp are still known by their run and th
     check_lenses_are_good()
   })
 }
+
+test "a run that's measured in its first exposure refuses another chamber's bare lenses" {
+  with_run(samples.seldom_read_json(), _ => {
+    _ = start_command("chamber spare")
+    run_until("run", "bench", 9s, :kill)
+    nm = true_lenses().coats[0].nm
+    expect run_command("measure run 1 {nm - 0.1} {nm + 0.1}").exit_code == 0
+
+    before = shop.journal_text()
+    result = run_command("run run --chamber spare")
+    expect result.exit_code == 3 and result.stderr.contains("measurement")
+    expect shop.journal_text() == before and true_lenses("spare").coats.is_empty()
+
+    expect run_command(shop.coat).stdout.ends_with("Complete, by revision 1.\n")
+    check_lenses_are_good()
+  })
+}
