@@ -30,6 +30,16 @@ pub fn coat(edit log: Journal, chamber: Path) -> SignalKind? {
   claim before Journal.record(_, _) { last mismatch returned none }
   claim before Link.expose(_, id, _, _) { id == old log.id }
 
+  // Nothing is recorded for bare lenses, and so nothing is sent, unless the journal allows that
+  // every layer has nothing on it.
+  claim before Journal.record(_, _) {
+    any Link.connect returned link {
+      if link.greeting.last_step == 0 {
+        every layer in 1..=old log.run.layer_number() { (old log.run).narrowed(layer).low == 0 }
+      }
+    }
+  }
+
   if log.run.phase is :complete | :condemned(_) { return none }
   var connection = Link.connect(chamber)
   if mismatch(connection.greeting, log.id, log.run, log.stamps) is some(reason) { fail reason }
