@@ -23,7 +23,8 @@ its revision. The rules below come first where they clash with that.
 4. Nothing is deposited by a recipe that doesn't pass, or by a revised one before it's durable.
 5. What's really on the lenses is always within the ranges that the readings give. If the standing
    measurements are true, it's within the narrowed ranges too, which are the journal's bounds.
-6. Nothing is deposited by a journal that isn't the lenses' own.
+6. Nothing is deposited by a journal that isn't the lenses' own. Bare lenses are never coated by a
+   journal which says that they aren't bare.
 7. After advice to strip, nothing is deposited until a measurement has narrowed a range, and a
    rescue that passes, or a revision that was set in its place and passes, is durable.
 8. A withdrawn measurement leaves no trace in any range.
@@ -49,7 +50,9 @@ its revision. The rules below come first where they clash with that.
 - If a chamber stalls for over a second with its shutter open, and comes back to find its controller
   gone, that exposure adds nothing and isn't counted. It doesn't matter whether the controller timed
   out or was killed. Nor does an order add anything if its controller left before it was read.
-- Until a run has saved its first reading, any chamber with bare lenses is accepted for it.
+- If any layer's narrowed range starts above 0, `run` refuses bare lenses. It records nothing and
+  exits with 3, and its error says "measurement". Otherwise any chamber with bare lenses is accepted.
+  Lenses are still bare after an exposure that added nothing.
 - A controller waits 5 s for a chamber to start, and 30 s for an answer that's due.
 - `new` refuses a recipe that misses its own tolerance, and a folder that already has a run.
 - An index is from 1 to 10, a layer at most 1 mm, a color a whole number of nanometers up to 1 mm,

@@ -129,8 +129,9 @@ that rate, and to report just what it deposited.
   or a setting has followed it.
 - `run` records and sends nothing if the chamber says that its lenses are another run's, or its
   count of exposures or its stamp of the last one contradicts the journal. That doesn't prove that
-  the lenses are the run's own. Until the first reading is saved, any bare lenses are accepted, even
-  if a measurement says that the first layer has begun.
+  the lenses are the run's own.
+- Nor does it if the chamber says that its lenses are bare, and any layer's narrowed range starts
+  above 0. Until one does, another chamber's bare lenses can't be told from the run's own.
 - Nothing alters a finished layer's "deposited nm", not even a measurement, a withdrawal or a
   setting.
 - The true thicknesses stay within the ranges that the readings give, from each event to the next.

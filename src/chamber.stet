@@ -70,6 +70,7 @@ fn Chamber.obey(edit self, edit channel: Channel) {
     run: @lenses.run,
     last_step: @lenses.last_step,
     last_stamp: @lenses.last_stamp,
+    has_grown: @lenses.coats.any(coat => coat.nm > 0),
   })
 
   while channel.receive<Order>() is some(order) {

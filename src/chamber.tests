@@ -52,7 +52,7 @@ test "a reading says what grew, and the lenses outlast the chamber" {
   with_chamber(process => {
     var grown = 0.0
     as_controller((edit channel, greeting) => {
-      expect greeting == Greeting { last_stamp: :unstamped }
+      expect greeting == Greeting { last_stamp: :unstamped, has_grown: false }
       channel.send(order(1))
       grown = F64(channel.receive<Reading>()?.growth else 0)
     })

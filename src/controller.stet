@@ -34,7 +34,7 @@ pub fn coat(edit log: Journal, chamber: Path) -> SignalKind? {
   // every layer has nothing on it.
   claim before Journal.record(_, _) {
     any Link.connect returned link {
-      if link.greeting.last_step == 0 {
+      if link.greeting.shows_bare_lenses() {
         every layer in 1..=old log.run.layer_number() { (old log.run).narrowed(layer).low == 0 }
       }
     }
@@ -59,6 +59,7 @@ pub fn coat(edit log: Journal, chamber: Path) -> SignalKind? {
 
 pub table Mismatch | message: Str {
   other_run        | "the lenses in that chamber belong to another run"
+  bare_lenses      | "those lenses are bare, but a reading or a measurement says that this run's aren't"
   journal_behind   | "the chamber has done more than the journal records, so this may be an old copy"
   lenses_behind    | "the chamber has done less than the journal records, so these are other lenses"
   other_copy       | "the lenses in that chamber were last coated by another copy of this run"
@@ -67,13 +68,17 @@ pub table Mismatch | message: Str {
 // Says why the journal doesn't describe the lenses in the chamber, if it doesn't.
 pub fn mismatch(greeting: Greeting, id: RunId, run: Run, stamps: [u32]) -> Mismatch? {
   // Every exposure that the chamber carried out is in the journal, and so is every one that was
-  // read. The last that it carried out was this journal's own.
+  // read. The last that it carried out was this journal's own. Bare lenses are within every range.
   claim (result is none)
     == ((greeting.run is none or greeting.run == id)
+      and (if greeting.shows_bare_lenses() {
+        every layer in 1..=run.layer_number() { run.narrowed(layer).low == 0 }
+      })
       and run.last_step_read <= greeting.last_step <= run.last_step
       and if greeting.last_stamp is :stamped(stamp) { stamps.get(greeting.last_step - 1) == stamp })
 
   if greeting.run is some(owner) and owner != id { return :other_run }
+  if greeting.shows_bare_lenses() and run.rules_out_bare_lenses() { return :bare_lenses }
   if greeting.last_step > run.last_step { return :journal_behind }
   if greeting.last_step < run.last_step_read { return :lenses_behind }
   if greeting.last_stamp is :stamped(stamp) and stamps.get(greeting.last_step - 1) != stamp {

@@ -1,4 +1,5 @@
 import io
+import json
 import net
 import server/scenarios { CommandResult, read_file, run_command, start_command, wait, write_file }
 import ./events { Rescue }
@@ -51,13 +52,17 @@ test "a journal deposits nothing on lenses that it doesn't describe" {
   with_run(samples.antireflection_json, _ => {
     fresh_journal = read_file("run/journal") else ""
     controller = start_command(shop.coat)
-    wait(20s)
+    wait(10s)
+    write_file("stale/lenses.json", read_file("bench/lenses.json") else "")
+    wait(10s)
     controller.signal(:kill)
     wait(1s)
     before = true_lenses()
 
     _ = start_command("chamber spare")
-    expect run_command("run run --chamber spare") == refusal(Mismatch.lenses_behind.message)
+    expect run_command("run run --chamber spare") == refusal(Mismatch.bare_lenses.message)
+    _ = start_command("chamber stale")
+    expect run_command("run run --chamber stale") == refusal(Mismatch.lenses_behind.message)
     _ = run_command("new second recipe.json")
     expect run_command("run second --chamber bench") == refusal(Mismatch.other_run.message)
     write_file("run/journal", fresh_journal)
@@ -255,5 +260,48 @@ test "a run that's measured in its first exposure refuses another chamber's bare
 
     expect run_command(shop.coat).stdout.ends_with("Complete, by revision 1.\n")
     check_lenses_are_good()
+  })
+}
+
+test "bare lenses are refused just while some layer's range starts above 0" {
+  with_run(samples.antireflection_json.replace("0.15", "100"), _ => {
+    _ = start_command("chamber spare")
+    run_until("run", "bench", 9s, :kill)
+
+    // Layer 1 gets no more, and layer 2 loses its first reading too.
+    expect run_command("set run 1 1.65").exit_code == 0
+    run_until("run", "bench", 9s, :kill)
+    (commands, is_refused): (List<Text>, Bool) = each(
+      ([], false),
+      (["measure run 1 0 3", "measure run 2 0 8"], false),
+      (["measure run 1 0.001 3"], true),
+      (["measure run 2 0.001 8"], true),
+      (["measure run 1 1 3", "withdraw run 1"], false),
+      (["measure run 1 1 3", "measure run 2 1 8", "withdraw run 2"], true),
+    )
+
+    for command in commands { expect run_command(command).exit_code == 0 }
+
+    before = shop.journal_text()
+    expect saved_history().run.finished.size == 1 and saved_history().run.last_step_read == 0
+    result = run_command("run run --chamber spare")
+    if is_refused {
+      expect result == refusal(Mismatch.bare_lenses.message) and shop.journal_text() == before
+    } else {
+      expect result.exit_code == 0
+    }
+  })
+}
+
+test "lenses are still bare after an exposure that added nothing" {
+  with_run(samples.seldom_read_json(), _ => {
+    run_until("run", "bench", 9s, :kill)
+    var untouched = true_lenses()
+    untouched.coats[0].nm = 0
+    write_file("spare/lenses.json", json.encode(untouched))
+    _ = start_command("chamber spare")
+
+    expect run_command("measure run 1 2 3").exit_code == 0
+    expect run_command("run run --chamber spare") == refusal(Mismatch.bare_lenses.message)
   })
 }

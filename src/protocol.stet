@@ -9,7 +9,14 @@ import ./exposure { Exposure }
 import ./history { RunId }
 
 // Which run has coated the lenses, if any, and the last of its exposures that was carried out.
-pub data Greeting { run: RunId? = none, last_step: Int = 0, last_stamp: Stamp }
+pub data Greeting {
+  run: RunId? = none,
+  last_step: Int = 0,
+  last_stamp: Stamp,
+  has_grown: Bool = true,  // An exposure may be cut short before it adds anything.
+}
+
+pub fn Greeting.shows_bare_lenses(self) -> Bool { @last_step == 0 or not @has_grown }
 
 pub data Order { run: RunId, exposure: Exposure, stamp: Stamp }
 

@@ -131,6 +131,14 @@ pub fn Run.narrowed(self, layer: Int) -> Range {
 
 pub fn Run.cut(self, layer: Int) -> Cut { narrowing.deepest_cut(@standing, layer) }
 
+pub fn Run.rules_out_bare_lenses(self) -> Bool {
+  for layer in 1..=@layer_number() {
+    if @narrowed(layer).low > 0 { return true }
+  }
+
+  false
+}
+
 pub fn Run.next_measurement(self, layer: Int, thickness: Range) -> Measurement {
   Measurement { number: @last_measurement + 1, layer, thickness }
 }
