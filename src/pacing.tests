@@ -1,4 +1,5 @@
 import ./recipe { Readings, Recipe }
+import ./rescue
 import ./samples
 import ./textbook
 import ./thickness { Nm }
@@ -94,4 +95,22 @@ test "whatever the films, no thickness that a lost reading leaves open moves a c
       expect shift.abs() <= design.tolerance[0].width() / 4.0 + 1e-9
     }
   }
+}
+
+// It has only 0.3 points of room, in a band that's 70 wide.
+fn splitter() -> Recipe {
+  var design = samples.antireflection()
+  design.layers = [recipe.Layer { material: "TiO2", nm: 58.5 }]
+  design.tolerance = [recipe.Band { from_nm: 450, to_nm: 700, min_percent: 29.6 }]
+  design
+}
+
+test "a layer that's near its limit is read often enough to survive a crash" {
+  seconds = pace_of_each_layer(splitter())[0]
+  expect seconds <= 3
+  expect rescue.decide(samples.interrupted(splitter(), layer: 1, seconds)) is :rescue(_)
+}
+
+test "the example is read no more often than its band's width asks" {
+  expect pace_of_each_layer(samples.antireflection()) == [2, 1, 3, 1, 1, 2]
 }
