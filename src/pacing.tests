@@ -114,3 +114,37 @@ test "a layer that's near its limit is read often enough to survive a crash" {
 test "the example is read no more often than its band's width asks" {
   expect pace_of_each_layer(samples.antireflection()) == [2, 1, 3, 1, 1, 2]
 }
+
+// Three films, each with an index from 1.3 to 2.6. Each limit is up to 2 points from the design, or
+// is left out.
+test "however near its limits a design is, no thickness that a lost reading leaves open is bad" (
+  indexes: [u8; 3],
+  below: u8?,
+  above: u8?,
+  longest: Seconds,
+) {
+  var design = samples.of_indexes(1.52, indexes.map(index => 1.3 + F64(index) / 200.0))
+  design.readings.longest_seconds = longest
+  intended = design.layers.map(layer => F64(layer.nm))
+  designed = textbook.percent(design, intended, 550)
+  edit band = design.tolerance[0]
+  if below is some(room) {
+    band.min_percent = max(designed - (F64(room) + 1.0) / 128.0, 0.0)
+  }
+
+  if above is some(room) {
+    band.max_percent = min(designed + (F64(room) + 1.0) / 128.0, 100.0)
+  }
+
+  for at, seconds in pace_of_each_layer(design) {
+    if seconds == design.readings.shortest_seconds { continue }
+    quarters = (min(1.1 * F64(seconds), intended[at]) * 2.0).floor().to_int_clamped(0, 1000)
+    for error in -quarters..=quarters {
+      var mistaken = copy intended
+      mistaken[at] += F64(error) / 4.0
+      expect design.tolerance[0].min_percent - 1e-9
+        <= textbook.percent(design, mistaken, 550)
+        <= design.tolerance[0].max_percent + 1e-9
+    }
+  }
+}
