@@ -59,8 +59,8 @@ its revision. The rules below come first where they clash with that.
   and the time between readings whole seconds up to an hour. An unknown field in a recipe is
   refused.
 - A layer is read often enough that one lost reading moves no color by more than a quarter of its
-  band's width, as far as the recipe's `readings` allow. That's measured from the middle of the
-  doubt, in steps of 0.25 nm.
+  band's width, and takes none past its limits, as far as the recipe's `readings` allow. Both are
+  measured from the middle of the doubt, in steps of 0.25 nm.
 - A rescue changes only thicknesses, and may leave a layer out. It's saved as a new revision even if
   the later layers stay as they were. The search stops at the first plan that passes.
 - `run` and `rescue` judge the recipe that's in force again when they read a journal. If it doesn't

@@ -80,9 +80,9 @@ decimal places.
 ## How it works
 The chamber deposits only in short *exposures*, and the controller syncs each one to the journal
 before it asks for it. So at most one reading is ever missing, and the layer is between its last
-reading and the most that one exposure can add. Sensitive layers get shorter exposures. The
-chamber keeps a *stamp* of its last exposure, which is that line's checksum, so that a journal can
-tell its own lenses.
+reading and the most that one exposure can add. A layer gets shorter exposures if it's sensitive,
+or if a color is near its limit. The chamber keeps a *stamp* of its last exposure, which is that
+line's checksum, so that a journal can tell its own lenses.
 
 A search then adjusts the rest of that layer and the later ones, until the coating is in tolerance
 at every combination of thicknesses in that range and in any that earlier crashes left. It looks
@@ -184,7 +184,7 @@ given, and say nothing of a color that isn't tested.
 - That `measure`, `withdraw` and `set` record the numbers that you typed, and record nothing for a
   bad number or a busy run.
 - Which measurements and withdrawals are refused, against a slow model that also checks every range.
-- That sensitive layers are read most often.
+- That sensitive layers, and those near a limit, are read most often.
 - That a whole journal survives a restart, and that damage is told from a torn last line. A journal
   that was cut short, or whose end was wiped and looks like one line, can't be told from a shorter
   one. `run` notices only if it has lost an exposure that the chamber carried out. Otherwise every

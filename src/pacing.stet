@@ -5,7 +5,7 @@ import ./run { Run }
 import ./thickness { Range }
 import ./tolerance
 
-// How much of a band's width one lost reading may cost.
+// How much of a band's width one lost reading may cost, if the limits leave that much room.
 const affordable_share = 0.25
 
 // The time between the current layer's readings.
@@ -38,9 +38,9 @@ fn can_afford_to_lose(run: Run, seconds: Seconds) -> Bool {
     var mistaken = copy intended
     mistaken.films[run.finished.size].nanometers += error
     run.design.tolerance.all(band => band.wavelengths().all(wavelength => {
-      shift = tolerance.percent_reflected(mistaken, wavelength)
-        - tolerance.percent_reflected(intended, wavelength)
-      shift.abs() <= affordable_share * band.width()
+      percent = tolerance.percent_reflected(mistaken, wavelength)
+      shift = percent - tolerance.percent_reflected(intended, wavelength)
+      band.allows(percent) and shift.abs() <= affordable_share * band.width()
     }))
   })
 }
