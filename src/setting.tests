@@ -198,3 +198,30 @@ test "a complete run's layers can only be set to what they have" {
     expect saved_history().run.finished == finished
   })
 }
+
+const strip_advice =
+  "Strip the lenses. Even the closest plan that was found misses the tolerance.\n"
+
+test "a setting that passes lifts advice to strip, and one that misses doesn't" {
+  with_saved("slip", _ => {
+    missed = "layer 1 set to 2000.000 nm by revision 3: still to deposit [1887.816] nm\n"
+    expect run_command("set run 1 2000") == CommandResult { stdout: missed + strip_advice }
+
+    passed = "layer 1 set to 299.000 nm by revision 4: still to deposit [186.816] nm\n"
+    ready = "Ready for layer 1 of 1, by revision 4.\n"
+    expect run_command("set run 1 299") == CommandResult { stdout: passed + ready }
+    expect run_command("rescue run") == CommandResult { stdout: ready }
+  })
+}
+
+test "a rescue that the search missed can be set by hand" {
+  with_saved("near", _ => {
+    expect run_command("set run 5 59") == CommandResult {
+      stdout: """
+        layer 5 set to 59.000 nm by revision 1: still to deposit [58.505, 94.200] nm
+        Ready for layer 5 of 6, by revision 1.
+
+        """,
+    }
+  })
+}
