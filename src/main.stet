@@ -130,6 +130,11 @@ fn withdraw_measurement(folder: Path, number: Int) -> Exit {
 }
 
 fn set_layer(folder: Path, layer: Int, nm: Amount) -> Exit {
+  // A setting never leaves advice to strip standing over a recipe that passes.
+  claim before print_headline(left) {
+    if left.run.phase is :condemned(_) { not tolerance.is_met(left.run.design, left.run.outlook()) }
+  }
+
   var log = Journal.open(folder)
   controller.amend(edit log, :setting(log.run.next_setting(layer, nm)))
   print_headline(log)

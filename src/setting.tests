@@ -2,6 +2,7 @@
 import server/scenarios { CommandResult, run_command, start_command, wait }
 import ./lenses
 import ./samples
+import ./textbook
 import ./shop {
   check_lenses_are_good, journal_text, saved_history, true_lenses, with_run, with_saved,
 }
@@ -222,6 +223,25 @@ test "a rescue that the search missed can be set by hand" {
         Ready for layer 5 of 6, by revision 1.
 
         """,
+    }
+  })
+}
+
+// The one layer of that run has 112.184 nm, and is good within about 2 nm of 299.
+type NearSlip = Int where 294 <= it <= 304
+
+test "whatever is set in turn, advice to strip stands until the lenses would be good" (
+  thicknesses: [NearSlip; 3],
+) {
+  with_saved("slip", _ => {
+    var is_lifted = false
+    for nm in thicknesses {
+      is_good = textbook.is_in_tolerance(saved_history().run.design, [F64(nm)])
+      is_lifted = is_lifted or is_good
+      verdict = if is_good { "Ready" } else if is_lifted { "Held" } else { "Strip" }
+      result = run_command("set run 1 {nm}")
+      expect result.exit_code == 0 and result.stdout.lines()[1].starts_with(verdict)
+      expect run_command("status run").stdout.starts_with(verdict)
     }
   })
 }
