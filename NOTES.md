@@ -1,18 +1,9 @@
 # Notes
 
 ## Open questions about the spec
-The ticket says that `set` works whenever no controller has the run, and that the next `run` follows
-its revision. The rules below come first where they clash with that.
-- **Should `set` refuse a revision that doesn't pass?** We save it, so that several layers can be
-  set in turn, but it isn't followed (rule 4). The run is held. Unless it's set to something that
-  passes first, the next `run` or `rescue` decides again, and may change any unfinished layer or
-  advise stripping.
-- **Should a revision that passes lift advice to strip?** We save it, but the advice stands
-  (rule 7). Once a measurement has lifted the advice, we take it that a new revision may take the
-  place of the rescue, as it does after a lost reading.
-- **What should `set` do to a finished layer?** We refuse any thickness but the one that it already
-  has, with exit code 2 (rules 1 and 2). That one saves a revision which changes nothing, even on a
-  complete run.
+- **Should a setting that an earlier build saved lift advice to strip?** We say no, even if it
+  passes, so that a journal keeps the meaning that it was written with. Setting the layer again
+  lifts the advice.
 
 ## Rules that must always hold
 1. A finished layer is never deposited again.
@@ -25,8 +16,7 @@ its revision. The rules below come first where they clash with that.
    measurements are true, it's within the narrowed ranges too, which are the journal's bounds.
 6. Nothing is deposited by a journal that isn't the lenses' own. Bare lenses are never coated by a
    journal which says that they aren't bare.
-7. After advice to strip, nothing is deposited until a measurement has narrowed a range, and a
-   rescue that passes, or a revision that was set in its place and passes, is durable.
+7. After advice to strip, nothing is deposited until a later revision passes and is durable.
 8. A withdrawn measurement leaves no trace in any range.
 9. Setting one layer doesn't change what any other is still to get.
 10. A `set` that's refused records nothing, not even the interruption.
@@ -69,9 +59,10 @@ its revision. The rules below come first where they clash with that.
   marks the colors that are out of tolerance. A recipe that still passes is left alone.
 - If a complete run's recipe doesn't pass, they record nothing, say that the lenses may miss the
   tolerance, and exit with 1. `status` begins with the same line, and exits with 0.
-- Only a measurement that narrows a range lifts advice to strip. The run is then interrupted, and is
-  decided afresh, even if that measurement is withdrawn. While the advice stands, `status` shows the
-  closest plan that was found.
+- A measurement that narrows a range lifts advice to strip. The run is then interrupted, and is
+  decided afresh, even if that measurement is withdrawn. A setting whose revision passes lifts it
+  too. The run is then ready, and the next `run` follows that revision. Nothing else lifts it. While
+  the advice stands, `status` shows the closest plan that was found.
 - A measurement is of a finished layer or the first unfinished one, as it is at that time. It
   narrows the layer's range to their overlap, which then moves with each reading and widens with
   each lost one. One that narrows nothing is still recorded. Their numbers start at 1, and are never
@@ -92,6 +83,11 @@ its revision. The rules below come first where they clash with that.
 - `set` needs no chamber. It records a lost reading's interruption first, and its revision takes the
   place of a rescue. An interrupted layer that isn't the one set still gets all that it was going
   to. It ends with the line that `status` would begin with, and exits with 0.
+- A setting that misses is saved, so that several layers can be set in turn, but it isn't followed.
+  Advice to strip stands. If there's none, the run is held, and unless it's set to something that
+  passes first, the next `run` or `rescue` decides again.
+- `set` refuses a finished layer any thickness but its own, with exit code 2. That one saves a
+  revision which changes nothing, even on a complete run.
 - `set` exits with 2 for a bad or negative number, NM above 1,000,000, a layer that doesn't exist,
   or NM below what's already on the layer. A torn last line may still be set aside. It exits with 3
   if a controller has the run.

@@ -62,8 +62,11 @@ revision takes the place of a rescue. You can't take material off a layer, or ch
 
 **Read the last line, since `set` exits with 0 even if its revision won't be followed.** If it says
 "Held", the revision misses the tolerance. Set it right, or the next `run` or `rescue` will replace
-it, as after a crash, and may advise stripping. Advice to strip stands whatever you set, until a
-measurement lifts it.
+it, as after a crash, and may advise stripping.
+
+A setting whose revision passes lifts advice to strip. `set` then says "Ready", and the next `run`
+follows it. One that misses is saved, and the advice stands. So it does after a setting from an
+earlier build, until you set the layer again.
 
 ## A recipe
 [examples/antireflection.json](examples/antireflection.json) is one. Lengths have up to three
@@ -125,8 +128,8 @@ that rate, and to report just what it deposited.
   The journal accepts one only for the first unfinished layer, in that layer's material, by the
   recipe that's in force. A revised recipe comes into force only once it's been written and synced.
 - Once a reading is lost, no exposure is accepted before a rescue or a setting. After a
-  recommendation to strip, none is accepted until a measurement has narrowed a range, and a rescue
-  or a setting has followed it.
+  recommendation to strip, none is accepted before a setting that passes, or else a measurement that
+  narrows a range and then a rescue or a setting.
 - `run` records and sends nothing if the chamber says that its lenses are another run's, or its
   count of exposures or its stamp of the last one contradicts the journal. That doesn't prove that
   the lenses are the run's own.
@@ -143,6 +146,7 @@ that rate, and to report just what it deposited.
 - A narrowed range is just the thicknesses that the readings and those measurements allow. No
   measurement changes another or reuses its number, and a withdrawn one leaves no trace in a range.
 - A measurement lifts advice to strip if it narrows a range, and not otherwise.
+- A setting lifts it if its revision passes, and not otherwise.
 - A setting is the next revision. Its layer is to end at the thickness that was set, counting from
   the middle of its narrowed range, rounded down. What any other layer is still to get doesn't
   change.

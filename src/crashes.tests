@@ -315,3 +315,37 @@ test "if a setting that doesn't pass races a controller, nothing is deposited by
     if results[1].exit_code == 0 { check_lenses_are_good() } else { check_rules() }
   })
 }
+
+// One layer, which is good at about 100 nm and again at about 299. It takes a few exposures.
+const one_layer_json = """
+  \{"glass_index": 1.52,
+   "materials": \{"MgF2": \{"index": 1.38, "nm_per_second": 60}},
+   "layers": [\{"material": "MgF2", "nm": 100}],
+   "tolerance": [\{"from_nm": 540, "to_nm": 560, "max_percent": 1.3}]}
+  """
+
+// The run is paused just past 100 nm, and a typo then gets it condemned.
+fn condemn_by_typo() {
+  expect run_command("set run 1 299").exit_code == 0
+  controller = start_command(shop.coat)
+  expect scenarios.becomes_true(10s, () => saved_history().run.last_step == 2)
+  controller.signal(:term)
+  expect controller.wait_for_exit(5s) == 143
+  expect run_command("set run 1 2990").exit_code == 0 and run_command("rescue run").exit_code == 1
+}
+
+test "whatever fails while a setting lifts advice to strip, it's followed just if it's durable" {
+  with_run(one_layer_json, chamber => {
+    condemn_by_typo()
+    before = true_lenses()
+    printed = simulate(() => run_command("set run 1 299")).stdout
+    power_loss()
+    is_recorded = saved_history().run.revision == 3
+    expect is_recorded or printed.is_empty()
+
+    restart_if_dead(chamber)
+    expect run_command(shop.coat).exit_code == if is_recorded { 0 } else { 1 }
+    if is_recorded { check_lenses_are_good() } else { expect true_lenses() == before }
+    expect true_lenses().revision == if is_recorded { 3 } else { 1 }
+  })
+}

@@ -27,7 +27,8 @@ pub data Measurement { number: Int, layer: Int, thickness: Range }
 pub data Withdrawal { measurement: Int }
 
 // Its plan follows from the run, and isn't saved. It may come at almost any time, and a line that
-// long would let damage to several others pass for one torn line.
-pub data Setting { revision: Int, layer: Int, nm: Amount }
+// long would let damage to several others pass for one torn line. Whether it lifted advice to strip
+// is saved, so that a journal still reads the same to a build that would judge it otherwise.
+pub data Setting { revision: Int, layer: Int, nm: Amount, lifts_advice: Bool = false }
 
 pub Reading is Json

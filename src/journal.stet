@@ -174,6 +174,13 @@ pub fn Journal.record(edit self, event: Event) {
     }
   }
 
+  // Advice to strip ends only by a measurement, which leaves the run to be decided, or by a setting
+  // that passes.
+  claim if old @run.phase is :condemned(_) and @run.phase is not :condemned(_) {
+    (event is :measurement(_) and @run.phase is :interrupted)
+      or (event is :setting(_) and @run.phase is :ready and @is_fit)
+  }
+
   // An exposure is only accepted for the first unfinished layer, and by the recipe that's in force.
   claim if succeeds and event is :exposure(open) {
     old @run.phase is :ready
@@ -211,6 +218,10 @@ pub fn Journal.record(edit self, event: Event) {
   next = @run.after(event)
   if event is :rescue(rescue)
       and not tolerance.is_met(@run.design, @run.outlook_with(rescue.remaining)) {
+    fail Refusal.out_of_tolerance
+  }
+
+  if event is :setting(setting) and setting.lifts_advice and not is_fit_at(next, next.outlook()) {
     fail Refusal.out_of_tolerance
   }
 

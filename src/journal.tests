@@ -139,3 +139,14 @@ test "no exposure is written for a revision that was set by hand and misses its 
   journal.record(:exposure(journal.run.next_exposure(1)))
   expect read("run").history.run == journal.run
 }
+
+test "a setting that misses its tolerance isn't written as lifting advice to strip" {
+  create_example()
+  var journal = Journal.open("run")
+  journal.record(:setting(journal.run.next_setting(6, 90)))
+  journal.record(:strip(events.Recommendation { closest: journal.run.remaining }))
+  before = io.read("run/journal")
+  setting = events.Setting { ..journal.run.next_setting(6, 91), lifts_advice: true }
+  expect journal.record(:setting(setting)) fails Refusal.out_of_tolerance
+  expect io.read("run/journal") == before
+}

@@ -13,6 +13,7 @@ import ./journal { Journal }
 import ./link { Link }
 import ./recipe { Recipe }
 import ./report
+import ./rescue
 import ./run { Objection }
 import ./thickness { Amount, Nm, Range }
 import ./tolerance
@@ -136,7 +137,7 @@ fn set_layer(folder: Path, layer: Int, nm: Amount) -> Exit {
   }
 
   var log = Journal.open(folder)
-  controller.amend(edit log, :setting(log.run.next_setting(layer, nm)))
+  controller.amend(edit log, :setting(rescue.judged_setting(log.run, layer, nm)))
   print_headline(log)
   :ok
 }

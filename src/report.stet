@@ -129,7 +129,7 @@ pub fn describe(event: Event, run: Run) -> Text {
     :measurement(taken) =>
       "measurement {taken.number}: layer {taken.layer} measured at {taken.thickness.describe()} nm"
     :withdrawal(withdrawn) => "measurement {withdrawn.measurement} was withdrawn"
-    :setting(Setting { revision, layer, nm }) =>
+    :setting(Setting { revision, layer, nm, .. }) =>
       "layer {layer} set to {nm} nm by revision {revision}: still to deposit {run.remaining} nm"
   }
 }

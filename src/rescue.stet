@@ -1,7 +1,7 @@
 // Looks for thicknesses, for the layers still to come, that make up for an interrupted one or
 // for a recipe that doesn't pass. The search only proposes, and the tolerance module decides.
 import random
-import ./events { Event, Plan, Recommendation, Rescue }
+import ./events { Event, Plan, Recommendation, Rescue, Setting }
 import ./least_squares { Errors }
 import ./optics { Stack }
 import ./recipe { Band }
@@ -34,6 +34,14 @@ pub fn decide(run: Run) -> Event {
 
   remaining = found else return :strip(Recommendation { closest: search.closest.plan })
   :rescue(Rescue { revision: run.revision + 1, remaining })
+}
+
+// The setting that's next, which lifts any advice to strip if its revision passes.
+pub fn judged_setting(run: Run, layer: Int, nm: Amount) -> Setting {
+  setting = run.next_setting(layer, nm)
+  if run.phase is not :condemned(_) or not run.allows(:setting(setting)) { return setting }
+  revised = run.after(:setting(setting))
+  Setting { ..setting, lifts_advice: tolerance.is_met(revised.design, revised.outlook()) }
 }
 
 fn is_acceptable(run: Run, plan: Plan) -> Bool {

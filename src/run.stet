@@ -313,6 +313,7 @@ pub fn Run.allows(self, event: Event) -> Bool {
     :withdrawal(_) => @phase is not :exposing(_) and @objection_to(event) is none
     :setting(setting) => @phase is not :exposing(_)
       and setting.revision == @revision + 1
+      and (@phase is :condemned(_) or not setting.lifts_advice)
       and @objection_to(event) is none
   }
 }
@@ -421,9 +422,10 @@ pub fn Run.apply(edit self, event: Event) {
       }
   }
 
-  // It takes the place of a rescue that's due, and otherwise leaves a run where it stands.
-  claim if succeeds and event is :setting(_) {
-    @phase == if old @phase is :interrupted { :ready } else { old @phase }
+  // It takes the place of a rescue that's due, or of advice that it lifts. Otherwise it leaves a
+  // run where it stands.
+  claim if succeeds and event is :setting(setting) {
+    @phase == if old @phase is :interrupted or setting.lifts_advice { :ready } else { old @phase }
   }
 
   // A lost reading stops all deposition until a rescue or a setting, and so does a strip.
@@ -436,11 +438,11 @@ pub fn Run.apply(edit self, event: Event) {
 
   claim if succeeds and event is :strip(_) { @phase is :condemned(_) }
   claim if succeeds and old @phase is :condemned(_) | :complete {
-    event is :measurement(_) | :withdrawal(_) or (event is :setting(_) and @phase == old @phase)
+    event is :measurement(_) | :withdrawal(_) | :setting(_)
   }
 
-  // Advice to strip is lifted by just the measurements that narrow a range, and a decision is then
-  // due. No other measurement or withdrawal changes where a run stands.
+  // Of the measurements, just those that narrow a range lift advice to strip, and a decision is
+  // then due. No other measurement or withdrawal changes where a run stands.
   claim if succeeds and event is :measurement(taken) {
     narrows = @narrowed(taken.layer) != (old self).narrowed(taken.layer)
     @phase == if old @phase is :condemned(_) and narrows { :interrupted } else { old @phase }
@@ -496,13 +498,13 @@ pub fn Run.apply(edit self, event: Event) {
     }
     :withdrawal(withdrawn) =>
       @standing.retain(measurement => measurement.number != withdrawn.measurement)
-    :setting(Setting { revision, layer, nm }) => {
+    :setting(Setting { revision, layer, nm, lifts_advice }) => {
       if layer > @finished.size {
         @remaining[layer - @layer_number()] = nm - @already_on(layer)
       }
 
       if layer == @layer_number() { @assumed = @narrowed(layer) }
-      if @phase is :interrupted { @phase = :ready }
+      if @phase is :interrupted or lifts_advice { @phase = :ready }
       @revision = revision
     }
   }

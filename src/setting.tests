@@ -170,7 +170,7 @@ test "a held run is ready again once it's set to something that passes" {
   })
 }
 
-test "advice to strip outlasts a setting, until a measurement has lifted it" {
+test "advice to strip outlasts a setting that misses, until a measurement has lifted it" {
   with_saved("batch", _ => {
     advice = "Strip the lenses. Even the closest plan that was found misses the tolerance.\n"
     result = run_command("set run 6 104.7")
@@ -243,5 +243,19 @@ test "whatever is set in turn, advice to strip stands until the lenses would be 
       expect result.exit_code == 0 and result.stdout.lines()[1].starts_with(verdict)
       expect run_command("status run").stdout.starts_with(verdict)
     }
+  })
+}
+
+test "advice outlasts a setting that passed before settings could lift it, until it's set again" {
+  with_saved("unlifted", saved => {
+    expect run_command("rescue run")
+      == CommandResult { stdout: "Ready for layer 5 of 6, by revision 2.\n" }
+
+    // This leaves off the measurement and the rescue that followed that setting.
+    scenarios.write_file("run/journal", saved.lines()[..17].join("\n") + "\n")
+    expect saved_history().entries.last()?.event is some(:setting(_))
+    expect run_command("measure run 5 0 1").stdout.ends_with(strip_advice)
+    expect run_command("withdraw run 1").stdout.ends_with(strip_advice)
+    expect run_command("set run 5 59").stdout.ends_with("Ready for layer 5 of 6, by revision 2.\n")
   })
 }
