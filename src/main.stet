@@ -25,6 +25,13 @@ claim before Link.expose(_, _, exposure, _) {
 
 claim before Link.expose(_, _, _, _) { Journal.record never failed }
 
+// Stripping is never advised while what's still to deposit passes unchanged.
+claim before Journal.record(log, event) {
+  if event is :strip(_) {
+    not tolerance.is_met(log.run.design, log.run.outlook_with(log.run.remaining))
+  }
+}
+
 // There's no other way to reach the chamber, or to write to a run's folder.
 claim never uses network except [Link.connect, Link.expose, chamber.serve]
 

@@ -259,3 +259,28 @@ test "a rescue is found where only the bounds show what's in the way" {
   run = barely_rescuable(u64(seed), layers, loss_choices: 30, room_parts: 300.0)
   expect rescue_of(run) is not none
 }
+
+// Two films, each with an index from 1.3 to 2.6. Each color has one limit, which is 0.01 points
+// from the worst that the recipe reflects after the crash.
+test "however tight its limits, a run that passes unchanged isn't stripped" (
+  indexes: [u8; 2],
+  colors: [(u8, Bool); 3],
+  is_in_last: Bool,
+  seconds: Lost,
+) {
+  var design = samples.of_indexes(1.52, indexes.map(index => 1.3 + F64(index) / 200.0))
+  layer = if is_in_last { 2 } else { 1 }
+  unchanged = samples.interrupted(design, layer, seconds).outlook()
+  design.tolerance = colors.map(((color, is_floor)) => {
+    band = Band { from_nm: 430 + Int(color), to_nm: 430 + Int(color) }
+    bounds = tolerance.bounds(design, unchanged, band.from_nm)
+    if is_floor {
+      Band { ..band, min_percent: max(bounds.least - 0.01, 0.0) }
+    } else {
+      Band { ..band, max_percent: bounds.most + 0.01 }
+    }
+  })
+
+  run = samples.interrupted(design, layer, seconds)
+  expect rescue_of(run) is some(plan) and holds(run, plan, [0.0, 0.5, 1.0])
+}
