@@ -20,12 +20,14 @@
 8. A withdrawn measurement leaves no trace in any range.
 9. Setting one layer doesn't change what any other is still to get.
 10. A `set` that's refused records nothing, not even the interruption.
+11. The program never decides to strip while what's still to deposit passes unchanged.
 
 ## Other rules
 - The interrupted layer may be topped up. That moves its range of thickness, and doesn't narrow it.
 - A reading that wasn't saved is gone. The controller never asks the chamber for it.
 - The search keeps near the old recipe. Before it advises stripping, it also starts from the
-  original design. It needn't look further than that.
+  original design, and last tries what's still to deposit, unchanged. It needn't look further than
+  that.
 - A plan that the test can't show to hold is refused, but never just for its number of crashes. With
   one or two uncertain layers, the figures are within 0.01 points of the truth, unless a resonance
   is too narrow for a float, where rule 3 comes first. The same thicknesses get the same verdict on

@@ -89,9 +89,12 @@ line's checksum, so that a journal can tell its own lenses.
 
 A search then adjusts the rest of that layer and the later ones, until the coating is in tolerance
 at every combination of thicknesses in that range and in any that earlier crashes left. It looks
-near the old recipe and then near the original design, so it can miss a rescue that amounts to a new
-design. With 101 layers and 202 colors, a rescue takes about a second after a dozen crashes, and 9 s
-after a crash in every layer. Giving up takes about 6 s after one crash, and 18 s after thirteen.
+near the old recipe and then near the original design, and last tries what's still to deposit,
+unchanged. **It can miss even a nearby rescue.** In [src/journals/near](src/journals/near) it advised
+stripping, though half a nanometer more on layer 5 passes. You can `set` such a plan by hand.
+
+With 101 layers and 202 colors, a rescue takes about a second after a dozen crashes, and 9 s after a
+crash in every layer. Giving up takes about 6 s after one crash, and 18 s after thirteen.
 
 ## How cautious the test is
 For each color, the test works out two bounds, and `status` shows them. It follows an outline of all
@@ -166,6 +169,7 @@ given, and say nothing of a color that isn't tested.
   its measurements change.
 - Deciding after a crash leaves a run complete, to be stripped, or ready with a recipe that passes,
   unless it stops with an error. A run that's already ready with such a recipe is left alone.
+- Stripping is never advised while what's still to deposit passes unchanged.
 - Colors are tested at both edges of each band, and at most a step apart.
 - With up to 12 uncertain layers, a recipe that passes is within tolerance at every combination of
   the ends of their ranges.
@@ -184,7 +188,8 @@ given, and say nothing of a color that isn't tested.
 - The optics, against the textbook's matrix method.
 - That the bounds enclose every combination of thicknesses, and how closely. They're compared with a
   search by the textbook's method, and their geometry with single points that take the same steps.
-- That the search finds a rescue where there is one. It may miss one, and then recommends stripping.
+- That the search finds a rescue where the recipe has to change. It may miss one, and then recommends
+  stripping.
 - That `measure`, `withdraw` and `set` record the numbers that you typed, and record nothing for a
   bad number or a busy run.
 - Which measurements and withdrawals are refused, against a slow model that also checks every range.

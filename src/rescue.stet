@@ -24,13 +24,18 @@ pub fn decide(run: Run) -> Event {
 
   claim result is :rescue(_) | :strip(_)
   claim if result is :rescue(rescue) { is_acceptable(run, rescue.remaining) }
-  claim if result is :strip(advice) { not is_acceptable(run, advice.closest) }
+  claim if result is :strip(advice) {
+    not is_acceptable(run, advice.closest) and not is_acceptable(run, run.remaining)
+  }
 
   var search = Search { run, closest: Attempt.of(run, centered_plan(run), margins[0], []) }
   var found = search.around(centered_plan(run))
   if found is none and designed_plan(run) != centered_plan(run) {
     found = search.around(designed_plan(run))
   }
+
+  // The search aims for the middle of the doubt, and may never come by the plan that's in force.
+  if found is none and is_acceptable(run, run.remaining) { found = run.remaining }
 
   remaining = found else return :strip(Recommendation { closest: search.closest.plan })
   :rescue(Rescue { revision: run.revision + 1, remaining })
@@ -44,7 +49,7 @@ pub fn judged_setting(run: Run, layer: Int, nm: Amount) -> Setting {
   Setting { ..setting, lifts_advice: tolerance.is_met(revised.design, revised.outlook()) }
 }
 
-fn is_acceptable(run: Run, plan: Plan) -> Bool {
+pub fn is_acceptable(run: Run, plan: Plan) -> Bool {
   tolerance.is_met(run.design, run.outlook_with(plan))
 }
 
