@@ -43,8 +43,8 @@
   gone, that exposure adds nothing and isn't counted. It doesn't matter whether the controller timed
   out or was killed. Nor does an order add anything if its controller left before it was read.
 - If any layer's narrowed range starts above 0, `run` refuses bare lenses. It records nothing and
-  exits with 3, and its error says "measurement". Otherwise any chamber with bare lenses is accepted.
-  Lenses are still bare after an exposure that added nothing.
+  exits with 3, and its error says "measurement". Otherwise any chamber with bare lenses is
+  accepted. Lenses are still bare after an exposure that added nothing.
 - A controller waits 5 s for a chamber to start, and 30 s for an answer that's due.
 - `new` refuses a recipe that misses its own tolerance, and a folder that already has a run.
 - An index is from 1 to 10, a layer at most 1 mm, a color a whole number of nanometers up to 1 mm,

@@ -65,8 +65,8 @@ revision takes the place of a rescue. You can't take material off a layer, or ch
 it, as after a crash, and may advise stripping.
 
 A setting whose revision passes lifts advice to strip. `set` then says "Ready", and the next `run`
-follows it. One that misses is saved, and the advice stands. So it does after a setting from an
-earlier build, until you set the layer again.
+follows it. One that misses is saved, and the advice stands. A setting that an earlier build saved
+lifts nothing, so set that layer again.
 
 ## A recipe
 [examples/antireflection.json](examples/antireflection.json) is one. Lengths have up to three
@@ -90,8 +90,9 @@ line's checksum, so that a journal can tell its own lenses.
 A search then adjusts the rest of that layer and the later ones, until the coating is in tolerance
 at every combination of thicknesses in that range and in any that earlier crashes left. It looks
 near the old recipe and then near the original design, and last tries what's still to deposit,
-unchanged. **It can miss even a nearby rescue.** In [src/journals/near](src/journals/near) it advised
-stripping, though half a nanometer more on layer 5 passes. You can `set` such a plan by hand.
+unchanged. **It can miss even a nearby rescue.** In [src/journals/near](src/journals/near) it
+advised stripping, though half a nanometer more on layer 5 passes. You can `set` such a plan by
+hand.
 
 With 101 layers and 202 colors, a rescue takes about a second after a dozen crashes, and 9 s after a
 crash in every layer. Giving up takes about 6 s after one crash, and 18 s after thirteen.
@@ -136,8 +137,8 @@ that rate, and to report just what it deposited.
 - `run` records and sends nothing if the chamber says that its lenses are another run's, or its
   count of exposures or its stamp of the last one contradicts the journal. That doesn't prove that
   the lenses are the run's own.
-- Nor does it if the chamber says that its lenses are bare, and any layer's narrowed range starts
-  above 0. Until one does, another chamber's bare lenses can't be told from the run's own.
+- `run` also records and sends nothing if the chamber says that its lenses are bare, and any layer's
+  narrowed range starts above 0. Until one does, any bare lenses are accepted.
 - Nothing alters a finished layer's "deposited nm", not even a measurement, a withdrawal or a
   setting.
 - The true thicknesses stay within the ranges that the readings give, from each event to the next.
@@ -188,8 +189,8 @@ given, and say nothing of a color that isn't tested.
 - The optics, against the textbook's matrix method.
 - That the bounds enclose every combination of thicknesses, and how closely. They're compared with a
   search by the textbook's method, and their geometry with single points that take the same steps.
-- That the search finds a rescue where the recipe has to change. It may miss one, and then recommends
-  stripping.
+- That the search finds a rescue where the recipe has to change. It may miss one, and then
+  recommends stripping.
 - That `measure`, `withdraw` and `set` record the numbers that you typed, and record nothing for a
   bad number or a busy run.
 - Which measurements and withdrawals are refused, against a slow model that also checks every range.

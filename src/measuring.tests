@@ -1,7 +1,7 @@
 // These tests measure layers by the real commands.
 import server/scenarios { CommandResult, run_command, start_command, wait }
 import ./samples
-import ./shop { journal_text, saved_history, with_run, with_saved }
+import ./shop { journal_text, saved_history, strip_advice, with_run, with_saved }
 
 with scenarios
 
@@ -155,9 +155,6 @@ test "only a measurement that stands can be withdrawn, and a lost reading is rec
     }
   })
 }
-
-const strip_advice =
-  "Strip the lenses. Even the closest plan that was found misses the tolerance.\n"
 
 test "a measurement lifts advice to strip, and the rescue is held if it's withdrawn" {
   with_saved("batch", _ => {

@@ -4,7 +4,8 @@ import ./lenses
 import ./samples
 import ./textbook
 import ./shop {
-  check_lenses_are_good, journal_text, saved_history, true_lenses, with_run, with_saved,
+  check_lenses_are_good, journal_text, saved_history, strip_advice, true_lenses, with_run,
+  with_saved,
 }
 
 with scenarios
@@ -172,11 +173,10 @@ test "a held run is ready again once it's set to something that passes" {
 
 test "advice to strip outlasts a setting that misses, until a measurement has lifted it" {
   with_saved("batch", _ => {
-    advice = "Strip the lenses. Even the closest plan that was found misses the tolerance.\n"
     result = run_command("set run 6 104.7")
-    expect result.exit_code == 0 and result.stdout.ends_with(advice)
+    expect result.exit_code == 0 and result.stdout.ends_with(strip_advice)
     expect run_command(each(shop.coat, "rescue run"))
-      == CommandResult { exit_code: 1, stdout: advice }
+      == CommandResult { exit_code: 1, stdout: strip_advice }
 
     expect run_command("measure run 6 44.8 45.3").stdout.contains("\nInterrupted in layer 6")
     expect run_command("set run 6 104.7").stdout
@@ -199,9 +199,6 @@ test "a complete run's layers can only be set to what they have" {
     expect saved_history().run.finished == finished
   })
 }
-
-const strip_advice =
-  "Strip the lenses. Even the closest plan that was found misses the tolerance.\n"
 
 test "a setting that passes lifts advice to strip, and one that misses doesn't" {
   with_saved("slip", _ => {

@@ -9,6 +9,9 @@ import ./recipe
 
 pub const coat = "run run --chamber bench"
 
+pub const strip_advice =
+  "Strip the lenses. Even the closest plan that was found misses the tolerance.\n"
+
 // The scene begins with a new run in run/, and bare lenses in bench/.
 pub fn with_run(recipe_json: [u8], scene: fn(HostProcess)) {
   scenarios.run(main.main, autostart: false, files: [("recipe.json", recipe_json)], () => {
