@@ -1,10 +1,5 @@
 # Notes
 
-## Open questions about the spec
-- **Should a setting that an earlier build saved lift advice to strip?** We say no, even if it
-  passes, so that a journal keeps the meaning that it was written with. Setting the layer again
-  lifts the advice.
-
 ## Rules that must always hold
 1. A finished layer is never deposited again.
 2. A finished layer is never altered in the record, even when a run is decided again, or the layer
@@ -97,5 +92,7 @@
   so on if that's taken. Damage anywhere else stops every command on that run, and the file is left
   as it is. So does a bad end that's too long to be one line. `status` and `history` move nothing,
   and warn that they've left a torn line out.
-- `status` says "Running" whenever a controller has the run, even one that's waiting for a chamber.
+- `status` says "Running" while a controller has a run that it can go on with, even if it's waiting
+  for a chamber. Once an interruption is recorded, it says "Interrupted" until the run is decided.
+- A setting that an earlier build saved lifts no advice to strip, even if it passes.
 - A paused `run` ends by the signal that it got. A chamber that's told to stop exits with 0.
