@@ -256,3 +256,18 @@ test "advice outlasts a setting that passed before settings could lift it, until
     expect run_command("set run 5 59").stdout.ends_with("Ready for layer 5 of 6, by revision 2.\n")
   })
 }
+
+test "a setting that an earlier build saved lifts nothing, though it passes" {
+  with_saved("stripped_then_set_by_old_build", _ => {
+    expect textbook.is_in_tolerance(saved_history().run.design, [16.0, 123.0])
+    expect run_command("rescue run") == CommandResult { exit_code: 1, stdout: strip_advice }
+  })
+}
+
+test "a finished layer can't be set a picometer thicker" {
+  with_saved("every_event", before => {
+    expect run_command("set run 1 16.001")
+      == CommandResult { exit_code: 2, stderr: "coat: layer 1 is already finished, at 16.000 nm\n" }
+    expect journal_text() == before
+  })
+}
