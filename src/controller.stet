@@ -12,6 +12,7 @@ import ./protocol { Greeting }
 import ./report
 import ./rescue
 import ./run { Run }
+import ./tolerance
 
 // Deposits until the lenses are complete, or should be stripped. If a signal pauses the run first,
 // it returns that signal.
@@ -43,7 +44,10 @@ pub fn coat(edit log: Journal, chamber: Path) -> SignalKind? {
   // It never advises stripping while what's still to deposit passes unchanged.
   claim before Journal.record(recording, event) {
     if event is :strip(_) {
-      not rescue.is_acceptable(recording.run, recording.run.remaining)
+      not tolerance.is_met(
+        recording.run.design,
+        recording.run.outlook_with(recording.run.remaining),
+      )
     }
   }
 
@@ -101,13 +105,13 @@ pub fn mismatch(greeting: Greeting, id: RunId, run: Run, stamps: [u32]) -> Misma
 pub fn recover(edit log: Journal) {
   // No run is left stuck, and a recipe that passes is left alone unless a reading was lost.
   claim if succeeds {
-    log.run.phase is :condemned(_) | :complete or (log.run.phase is :ready and log.is_fit)
+    log.run.phase is :condemned(_) | :complete or (log.run.phase is :ready and log.passes)
   }
 
-  claim if old log.run.phase is :ready and old log.is_fit { Journal.record never called }
+  claim if old log.run.phase is :ready and old log.passes { Journal.record never called }
 
   bound_lost_reading(edit log)
-  if log.run.phase is :interrupted or (log.run.phase is :ready and not log.is_fit) {
+  if log.run.phase is :interrupted or (log.run.phase is :ready and not log.passes) {
     announce(edit log, rescue.decide(log.run))
   }
 }

@@ -6,7 +6,7 @@ import ./events { Event, Reading, Rescue }
 import ./recipe { Recipe }
 import ./run { Run }
 import ./thickness { Nm, Range, thickest }
-import ./tolerance
+import ./verdict
 
 pub type RunId = Text where it.size == 32 and it.bytes.all(byte => byte is '0'..='9' | 'a'..='f')
 
@@ -148,9 +148,7 @@ fn longest_next_line(run: Run) -> Size {
   }
 
   // A rescue can be as long as many other lines, so it's only allowed for where one is due.
-  if run.phase is :ready and not tolerance.is_met(run.design, run.outlook()) {
-    longest.push(rescue)
-  }
+  if run.phase is :ready and not verdict.passes(run) { longest.push(rescue) }
 
   // A measurement can't start above its layer's range, but it may end anywhere. A withdrawal or a
   // setting is shorter.

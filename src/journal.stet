@@ -5,21 +5,28 @@ import ./history { Entry, Header, History, RunId }
 import ./run { Run }
 import ./thickness { Range }
 import ./tolerance
+import ./verdict
 
 // Only one controller at a time has a run's journal open. `run` never gets ahead of the disk.
 pub unique type Journal {
   pub readonly id: RunId,
   pub readonly run: Run,
   pub readonly stamps: List<u32>,  // the checksum of each exposure's line
-  pub readonly is_fit: Bool,       // whether the recipe in force meets tolerance
-  judged: ProofOnly<List<Range>>,  // the thicknesses that the recipe in force was judged on
+  pub readonly passes: Bool,       // `verdict.passes(run)`, which is too slow to ask at each event
   checksum: u32,
   log: io.Appender,
   lock: io.Lock,
+
+  // The thicknesses that `passes` was judged on. The claim below can't call `run.outlook()` for
+  // them, since that isn't proved to return.
+  judged: ProofOnly<List<Range>>,
 }
-  // Whether it was just written or was read back, the recipe that's in force has been judged.
-  claim @run.phase is :interrupted | :condemned(_)
-    or (@run.ends_at(@judged) and @is_fit == tolerance.is_met(@run.design, @judged))
+  // Whether the run was just written or was read back, the verdict is never stale.
+  claim if @run.phase is :interrupted | :condemned(_) {
+    not @passes
+  } else {
+    @run.ends_at(@judged) and @passes == tolerance.is_met(@run.design, @judged)
+  }
 
   // Nothing that's recorded alters a finished layer.
   claim every method {
@@ -115,8 +122,7 @@ pub fn Journal.open(folder: Path) -> Journal {
   History { header, entries, run, stamps, checksum, size } = history.replay(bytes)
 
   // A checksum doesn't say who wrote a line, or how that program judged it.
-  outlook = run.outlook()
-  is_fit = is_fit_at(run, outlook)
+  passes = verdict.passes(run)
 
   if size < bytes.size {
     name = set_aside(folder, entries.size + 2, bytes[size..])
@@ -128,8 +134,8 @@ pub fn Journal.open(folder: Path) -> Journal {
   io.save(file_in(folder), bytes[..size])
   Journal {
     id: header.run,
-    is_fit,
-    judged: proof_only(outlook),
+    passes,
+    judged: outlook_for_proofs(run),
     run,
     stamps,
     checksum,
@@ -138,9 +144,10 @@ pub fn Journal.open(folder: Path) -> Journal {
   }
 }
 
-// Whether a recipe is in force, and meets tolerance at these thicknesses.
-fn is_fit_at(run: Run, outlook: [Range]) -> Bool {
-  run.phase is :ready | :exposing(_) | :complete and tolerance.is_met(run.design, outlook)
+// The call has to be made for real, so that a proof knows that it returned.
+fn outlook_for_proofs(run: Run) -> ProofOnly<List<Range>> {
+  outlook = run.outlook()
+  proof_only(outlook)
 }
 
 // Saves a torn line in a new file, and returns its name. The same line may have been torn before.
@@ -178,7 +185,7 @@ pub fn Journal.record(edit self, event: Event) {
   // that passes.
   claim if old @run.phase is :condemned(_) and @run.phase is not :condemned(_) {
     (event is :measurement(_) and @run.phase is :interrupted)
-      or (event is :setting(_) and @run.phase is :ready and @is_fit)
+      or (event is :setting(_) and @run.phase is :ready and @passes)
   }
 
   // An exposure is only accepted for the first unfinished layer, and by the recipe that's in force.
@@ -216,30 +223,37 @@ pub fn Journal.record(edit self, event: Event) {
   claim @id == old @id
 
   next = @run.after(event)
-  if event is :rescue(rescue)
-      and not tolerance.is_met(@run.design, @run.outlook_with(rescue.remaining)) {
-    fail Refusal.out_of_tolerance
-  }
-
-  if event is :setting(setting) and setting.lifts_advice and not is_fit_at(next, next.outlook()) {
-    fail Refusal.out_of_tolerance
-  }
-
-  if event is :exposure(_) and not @is_fit { fail Refusal.unfit_recipe }
+  passes = @passes_after(event, next)
+  if not passes and refusal_unless_passing(event) is some(refusal) { fail refusal }
 
   line = Entry { at: Clock.now(), event }.line(@checksum)
   @log.add(line.text)
   @log.sync()
   if event is :exposure(_) { @stamps.push(line.checksum) }
-  if event is :rescue(rescue) {
-    outlook = @run.outlook_with(rescue.remaining)
-    (@is_fit, @judged) = (true, proof_only(outlook))
-  }
+  if not keeps_verdict(event) { @judged = outlook_for_proofs(next) }
+  (@run, @passes, @checksum) = (next, passes, line.checksum)
+}
 
-  if event is :measurement(_) | :withdrawal(_) | :setting(_) {
-    outlook = next.outlook()
-    (@is_fit, @judged) = (is_fit_at(next, outlook), proof_only(outlook))
-  }
+// What `verdict.passes(next)` says. A rescue is asked about by its plan, which comes to the same,
+// since the proof that it was judged needs to see that very call.
+fn Journal.passes_after(self, event: Event, next: Run) -> Bool {
+  if keeps_verdict(event) { return @passes }
+  if event is :rescue(rescue) { return verdict.would_pass(@run, rescue.remaining) }
+  verdict.passes(next)
+}
 
-  (@run, @checksum) = (next, line.checksum)
+// These events only carry out the recipe that's in force, so the run still ends where it would
+// have.
+fn keeps_verdict(event: Event) -> Bool {
+  event is :exposure(_) | :reading(_) | :finished(_) | :paused
+}
+
+// Some events are only recorded if the recipe that they leave in force passes.
+fn refusal_unless_passing(event: Event) -> Refusal? {
+  match event {
+    :exposure(_) => :unfit_recipe
+    :rescue(_) => :out_of_tolerance
+    :setting(setting) if setting.lifts_advice => :out_of_tolerance
+    else => none
+  }
 }

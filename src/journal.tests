@@ -125,9 +125,9 @@ test "the recipe that's in force is judged again by each measurement" {
   io.save("run/journal", samples.journal_lines(run.design, told).join(""))
 
   var journal = Journal.open("run")
-  expect not journal.is_fit
+  expect not journal.passes
   journal.record(:measurement(journal.run.next_measurement(1, Range.exactly(0))))
-  expect journal.is_fit and read("run").history.run == journal.run
+  expect journal.passes and read("run").history.run == journal.run
 }
 
 test "no exposure is written for a revision that was set by hand and misses its tolerance" {

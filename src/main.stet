@@ -13,10 +13,10 @@ import ./journal { Journal }
 import ./link { Link }
 import ./recipe { Recipe }
 import ./report
-import ./rescue
 import ./run { Objection }
 import ./thickness { Amount, Nm, Range }
 import ./tolerance
+import ./verdict
 
 // The chamber is only ever asked for an exposure that the journal has just accepted and synced.
 claim before Link.expose(_, _, exposure, _) {
@@ -144,18 +144,18 @@ fn set_layer(folder: Path, layer: Int, nm: Amount) -> Exit {
   }
 
   var log = Journal.open(folder)
-  controller.amend(edit log, :setting(rescue.judged_setting(log.run, layer, nm)))
+  controller.amend(edit log, :setting(verdict.judged_setting(log.run, layer, nm)))
   print_headline(log)
   :ok
 }
 
 fn print_headline(log: Journal) {
-  Console.print(report.headline(log.run, has_controller: false, may_miss: not log.is_fit))
+  Console.print(report.headline(log.run, has_controller: false, passes: log.passes))
 }
 
 fn conclude(log: Journal) -> Exit {
   print_headline(log)
-  if log.run.phase is :condemned(_) or not log.is_fit { :out_of_tolerance } else { :ok }
+  if log.passes { :ok } else { :out_of_tolerance }
 }
 
 fn show_status(folder: Path) -> Exit {

@@ -8,13 +8,14 @@ import ./run { Objection, Run }
 import ./thickness { Range }
 import ./tolerance
 
-// A table, and whether it marks any color as out of tolerance.
-pub data Figures { text: Text, may_miss: Bool }
+// A table, and whether the coating that it shows passes. Judging can take seconds, so the verdict
+// is read off the figures, and isn't worked out again.
+pub data Figures { text: Text, passes: Bool }
 
 // What a coating reflects of each tested color, beside what it's allowed to.
 pub fn spectrum(design: Recipe, ranges: [Range]) -> Figures {
   var rows: List<List<Text>> = [["color", "reflects %", "allowed %"]]
-  var may_miss = false
+  var passes = true
   for band in design.tolerance {
     for wavelength in band.wavelengths() {
       percents = tolerance.tested_percents(design, ranges, wavelength)
@@ -26,14 +27,14 @@ pub fn spectrum(design: Recipe, ranges: [Range]) -> Figures {
 
       if not percents.all(percent => band.allows(percent)) {
         row.push("out of tolerance")
-        may_miss = true
+        passes = false
       }
 
       rows.push(row)
     }
   }
 
-  Figures { text: unicode.format_table(rows, [:right, :right, :right]), may_miss }
+  Figures { text: unicode.format_table(rows, [:right, :right, :right]), passes }
 }
 
 fn describe_percents(percents: [F64]) -> Text {
@@ -51,22 +52,22 @@ pub fn status(run: Run, has_controller: Bool) -> Text {
     // The old recipe no longer says how the lenses will end up.
     :exposing(_) | :interrupted => Figures {
       text: unicode.format_table(deposits(run), layer_columns),
-      may_miss: false,
+      passes: false,
     }
   }
 
-  "{headline(run, has_controller, figures.may_miss)}\n\n{figures.text}"
+  "{headline(run, has_controller, figures.passes)}\n\n{figures.text}"
 }
 
-pub fn headline(run: Run, has_controller: Bool, may_miss: Bool) -> Text {
+pub fn headline(run: Run, has_controller: Bool, passes: Bool) -> Text {
   place = "layer {run.layer_number()} of {run.design.layers.size}"
   following = if run.revision == 0 { "the original recipe" } else { "revision {run.revision}" }
   match run.phase {
-    :complete if may_miss => "Complete, by {following}, but the lenses may miss the tolerance."
+    :complete if not passes => "Complete, by {following}, but the lenses may miss the tolerance."
     :complete => "Complete, by {following}."
     :condemned(_) => "Strip the lenses. Even the closest plan that was found misses the tolerance."
     :ready | :exposing(_) if has_controller => "Running {place}, by {following}."
-    :ready if may_miss => "Held in {place}. No rescue has been decided yet."
+    :ready if not passes => "Held in {place}. No rescue has been decided yet."
     :ready => "Ready for {place}, by {following}."
     :exposing(_) | :interrupted => "Interrupted in {place}. No rescue has been decided yet."
   }

@@ -1,13 +1,14 @@
 // Looks for thicknesses, for the layers still to come, that make up for an interrupted one or
-// for a recipe that doesn't pass. The search only proposes, and the tolerance module decides.
+// for a recipe that doesn't pass. The search only proposes, and the verdict module decides.
 import random
-import ./events { Event, Plan, Recommendation, Rescue, Setting }
+import ./events { Event, Plan, Recommendation, Rescue }
 import ./least_squares { Errors }
 import ./optics { Stack }
 import ./recipe { Band }
 import ./run { Run }
 import ./thickness { Amount, Nm, Range, thickest }
 import ./tolerance
+import ./verdict { would_pass }
 
 // The search aims this far inside each limit, in widths of its band. It settles for less and less.
 const margins = [0.1, 0.02, 0.004, 0.0005]
@@ -23,9 +24,9 @@ pub fn decide(run: Run) -> Event {
   require run.phase is :interrupted | :ready
 
   claim result is :rescue(_) | :strip(_)
-  claim if result is :rescue(rescue) { is_acceptable(run, rescue.remaining) }
+  claim if result is :rescue(rescue) { would_pass(run, rescue.remaining) }
   claim if result is :strip(advice) {
-    not is_acceptable(run, advice.closest) and not is_acceptable(run, run.remaining)
+    not would_pass(run, advice.closest) and not would_pass(run, run.remaining)
   }
 
   var search = Search { run, closest: Attempt.of(run, centered_plan(run), margins[0], []) }
@@ -35,22 +36,10 @@ pub fn decide(run: Run) -> Event {
   }
 
   // The search aims for the middle of the doubt, and may never come by the plan that's in force.
-  if found is none and is_acceptable(run, run.remaining) { found = run.remaining }
+  if found is none and would_pass(run, run.remaining) { found = run.remaining }
 
   remaining = found else return :strip(Recommendation { closest: search.closest.plan })
   :rescue(Rescue { revision: run.revision + 1, remaining })
-}
-
-// The setting that's next, which lifts any advice to strip if its revision passes.
-pub fn judged_setting(run: Run, layer: Int, nm: Amount) -> Setting {
-  setting = run.next_setting(layer, nm)
-  if run.phase is not :condemned(_) or not run.allows(:setting(setting)) { return setting }
-  revised = run.after(:setting(setting))
-  Setting { ..setting, lifts_advice: tolerance.is_met(revised.design, revised.outlook()) }
-}
-
-pub fn is_acceptable(run: Run, plan: Plan) -> Bool {
-  tolerance.is_met(run.design, run.outlook_with(plan))
 }
 
 // The old plan, which still aims the middle of the current layer's range where it did.
@@ -75,13 +64,13 @@ fn nearest_amount(nanometers: F64) -> Amount {
 
 type Search { run: read Run, closest: Attempt }
 
-// Looks for an acceptable plan near this one.
+// Looks for a plan that passes, near this one.
 fn Search.around(edit self, center: Plan) -> Plan? {
   claim identical(@run, old @run)
   claim if result is some(plan) {
-    is_acceptable(@run, plan)
+    would_pass(@run, plan)
   } else {
-    not is_acceptable(@run, @closest.plan)
+    not would_pass(@run, @closest.plan)
   }
 
   var rng = random.new(1)
@@ -92,17 +81,17 @@ fn Search.around(edit self, center: Plan) -> Plan? {
   }
 
   // An obstacle's gap is only an estimate, so the closest plan may be better than it looked.
-  if is_acceptable(@run, @closest.plan) { @closest.plan } else { none }
+  if would_pass(@run, @closest.plan) { @closest.plan } else { none }
 }
 
-// Improves a plan until it's acceptable, and no further, so that it stays near where it began.
+// Improves a plan until it passes, and no further, so that it stays near where it began.
 fn Search.refine(edit self, start: Plan) -> Plan? {
   var plan = start, obstacles = List<Obstacle>()
   for margin in margins {
     var attempt = Attempt.of(@run, plan, margin, obstacles)
     for _ in 0..steps_per_margin {
       if attempt.worst_miss <= 0.0 {
-        if is_acceptable(@run, attempt.plan) { return attempt.plan }
+        if would_pass(@run, attempt.plan) { return attempt.plan }
         obstacles.append(obstacles_to(@run, attempt.plan))
         attempt = Attempt.of(@run, attempt.plan, margin, obstacles)
       }

@@ -195,7 +195,7 @@ test "a rescue is found where a thickness inside the ranges is the one in the wa
 
   samples.finish_layers(edit run, 5)
   samples.interrupt(edit run, 5)
-  expect is_acceptable(run, [66.1])
+  expect would_pass(run, [66.1])
   expect rescue_of(run) is not none
 }
 
@@ -226,7 +226,7 @@ fn barely_rescuable(
   })
 
   run = interrupted_often(design, losses)
-  expect is_acceptable(run, known)
+  expect would_pass(run, known)
   run
 }
 

@@ -81,6 +81,9 @@ pub fn Run.new(take design: Recipe) -> Run {
 
 pub fn Run.layer_number(self) -> Int { @finished.size + 1 }
 
+// No recipe is in force while a decision is due, or while advice to strip stands.
+pub fn Run.has_recipe_in_force(self) -> Bool { @phase is :ready | :exposing(_) | :complete }
+
 // The current layer's thickness, with all that an exposure may have added since the last reading.
 pub fn Run.bounded_layer(self) -> Layer {
   claim result.layer == @finished.size + 1 and result.thickness.low == @current.low

@@ -178,3 +178,11 @@ test "the same holds with too many uncertain layers to try every combination of 
   (design, ranges) = samples.doubtful(seed, layers, Nm.units(1000 + 60 * Int(widest)))
   check_against_search(design, ranges)
 }
+
+test "the table that's shown gives the same verdict" (seed: u64, layers: FewLayers, limit: u8) {
+  (design, ranges) = samples.doubtful(seed, layers, 5)
+  floor = Band { from_nm: 540, to_nm: 560, step_nm: 10, min_percent: F64(limit) / 8.0 }
+  ceiling = Band { from_nm: 600, to_nm: 600, max_percent: 1.0 + F64(limit) / 4.0 }
+  limited = Recipe { ..design, tolerance: [floor, ceiling] }
+  expect report.spectrum(limited, ranges).passes == is_met(limited, ranges)
+}
