@@ -6,9 +6,9 @@ import ./thickness { Amount, Range }
 pub type Event =
   | exposure(Exposure)        // The chamber may deposit, from now on.
   | reading(Reading)          // That exposure is over, and was measured.
-  | finished(Layer)           // The layer will get no more material.
+  | finished(LayerRange)      // The layer will get no more material.
   | paused                    // The controller was told to stop, and did so between exposures.
-  | interrupted(Layer)        // An exposure's reading was lost, so the layer is only bounded.
+  | interrupted(LayerRange)   // An exposure's reading was lost, so the layer is only bounded.
   | rescue(Rescue)            // This recipe replaces the old one, for what's still to come.
   | strip(Recommendation)     // No rescue was found.
   | measurement(Measurement)  // A layer is now within this range, by the shop's own instrument.
@@ -16,7 +16,9 @@ pub type Event =
   | setting(Setting)          // The recipe is revised by hand, so that a layer ends at this.
 
 pub data Reading { step: Int, growth: Amount }
-pub data Layer { layer: Int, thickness: Range }
+
+// The thickness of one layer, whose number counts from 1.
+pub data LayerRange { layer: Int, thickness: Range }
 
 // What's still to be deposited: first the rest of the current layer, and then each later one.
 pub type Plan = List<Amount>

@@ -1,6 +1,6 @@
 // What's known about one batch of lenses. Events are the only way to change it, whether they're new
 // or are replayed from the journal.
-import ./events { Event, Layer, Measurement, Plan, Setting }
+import ./events { Event, LayerRange, Measurement, Plan, Setting }
 import ./exposure { Exposure }
 import ./narrowing { Cut, Standing }
 import ./recipe { Recipe, Seconds }
@@ -18,7 +18,6 @@ pub type Run {
   pub readonly design: Recipe,
   pub readonly finished: List<Range> = [],
   pub readonly current: Range = Range.exactly(0),  // the first layer that isn't finished
-  pub readonly assumed: Range = Range.exactly(0),  // that layer, as the recipe takes it to be
   pub readonly remaining: Plan,
   pub readonly phase: Phase = :ready,
   pub readonly revision: Int = 0,
@@ -26,6 +25,10 @@ pub type Run {
   pub readonly last_step_read: Int = 0,
   pub readonly standing: List<Standing> = [],
   pub readonly last_measurement: Int = 0,
+
+  // What the current layer would have on it, if all had gone as the recipe in force expects. It
+  // only tells the search where to start, and no range or verdict depends on it.
+  pub readonly assumed: Range = Range.exactly(0),
 }
   claim @finished.size + @remaining.size == @design.layers.size
   claim (@phase is :complete) == @remaining.is_empty()
@@ -60,7 +63,7 @@ pub data OutOfOrder {}
 pub type Objection =
   | no_such_layer(Int)
   | not_reached(Int)
-  | contradicts(Layer)  // It shares no thickness with this narrowed range.
+  | contradicts(LayerRange)  // It shares no thickness with this narrowed range.
   | not_standing(Int)
   | already_thicker(layer: Int, nm: Nm)
   | already_finished(layer: Int, nm: Nm)
@@ -85,13 +88,13 @@ pub fn Run.layer_number(self) -> Int { @finished.size + 1 }
 pub fn Run.has_recipe_in_force(self) -> Bool { @phase is :ready | :exposing(_) | :complete }
 
 // The current layer's thickness, with all that an exposure may have added since the last reading.
-pub fn Run.bounded_layer(self) -> Layer {
+pub fn Run.bounded_layer(self) -> LayerRange {
   claim result.layer == @finished.size + 1 and result.thickness.low == @current.low
   claim result.thickness.high
     == @current.high + if @phase is :exposing(open) { open.most_growth() } else { 0 }
 
   unrecorded: Nm = if @phase is :exposing(open) { open.most_growth() } else { 0 }
-  Layer {
+  LayerRange {
     layer: @layer_number(),
     thickness: Range { ..@current, high: @current.high + unrecorded },
   }
@@ -291,7 +294,11 @@ pub fn Run.objection_to(self, event: Event) -> Objection? {
   if layer < 1 or layer > @design.layers.size { return :no_such_layer(layer) }
   if layer > @layer_number() { return :not_reached(layer) }
   known = @narrowed(layer)
-  if known.overlaps(thickness) { none } else { :contradicts(Layer { layer, thickness: known }) }
+  if known.overlaps(thickness) {
+    none
+  } else {
+    :contradicts(LayerRange { layer, thickness: known })
+  }
 }
 
 // Whether the event may come next.

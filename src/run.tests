@@ -58,7 +58,7 @@ test "events that don't follow are refused" {
   expect not run.allows(:strip(Recommendation { closest: run.remaining }))
   expect read(edit run, 4.401) fails OutOfOrder {}
   expect not run.allows(:reading(Reading { step: 1, growth: 4 }))
-  expect not run.allows(:interrupted(Layer { layer: 2, thickness: run.current }))
+  expect not run.allows(:interrupted(LayerRange { layer: 2, thickness: run.current }))
 
   run.apply(:interrupted(run.bounded_layer()))
   expect not run.allows(:rescue(Rescue { revision: 1, remaining: [1, 2] }))
@@ -120,7 +120,7 @@ test "a measured range moves with each reading, and widens with each lost one" {
 test "a measurement has to share a thickness with a layer that has been reached" {
   var run = in_doubt()
   measure(edit run, 2, 21, 21.5)
-  known = Layer { layer: 2, thickness: Range { low: 21, high: 21.5 } }
+  known = LayerRange { layer: 2, thickness: Range { low: 21, high: 21.5 } }
   (layer, nm, objection): (Int, Nm, Objection?) = each(
     (2, 21, none),
     (2, 21.5, none),
