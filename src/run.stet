@@ -1,5 +1,7 @@
 // What's known about one batch of lenses. Events are the only way to change it, whether they're new
 // or are replayed from the journal.
+part run/objections
+
 import ./events { Event, LayerRange, Measurement, Plan, Setting }
 import ./exposure { Exposure }
 import ./narrowing { Cut, Standing }
@@ -58,15 +60,6 @@ pub type Run {
 
 // The event doesn't follow from those before it.
 pub data OutOfOrder {}
-
-// Why a measurement, a withdrawal or a setting can't be recorded.
-pub type Objection =
-  | no_such_layer(Int)
-  | not_reached(Int)
-  | contradicts(LayerRange)  // It shares no thickness with this narrowed range.
-  | not_standing(Int)
-  | already_thicker(layer: Int, nm: Nm)
-  | already_finished(layer: Int, nm: Nm)
 
 pub fn Run.new(take design: Recipe) -> Run {
   claim result.outlook() == result.design.as_designed()
@@ -151,13 +144,6 @@ pub fn Run.next_measurement(self, layer: Int, thickness: Range) -> Measurement {
 
 pub fn Run.next_setting(self, layer: Int, nm: Amount) -> Setting {
   Setting { revision: @revision + 1, layer, nm }
-}
-
-// What counts toward the thickness that a layer is set to.
-fn Run.already_on(self, layer: Int) -> Nm {
-  require layer >= 1
-
-  if layer > @layer_number() { 0 } else { @narrowed(layer).middle_rounded_down() }
 }
 
 pub fn Run.next_exposure(self, seconds: Seconds) -> Exposure {
@@ -251,53 +237,6 @@ spec fn could_become(was: [Nm], now: [Nm], phase: Phase, event: Event) -> Bool {
     } else {
       nm == was[at]
     }
-  }
-}
-
-// Whether a layer ends at `nm` if it gets this much more. A range goes by its middle, rounded down.
-spec fn Run.is_reached_by(self, layer: Int, nm: Nm, more: Nm) -> Bool {
-  if layer < 1 or layer > @finished.size + 1 { return more == nm }
-  known = @narrowed(layer)
-  0 <= (known.low + more - nm).units + (known.high + more - nm).units <= 1
-}
-
-// It counts an exposure that hasn't been read, so an interruption doesn't change the answer.
-pub fn Run.objection_to(self, event: Event) -> Objection? {
-  // Any layer that exists can be set, unless that would take material off it or alter a finished
-  // one.
-  claim if event is :setting(Setting { layer, nm, .. }) {
-    (result is none)
-      == (1 <= layer <= @design.layers.size
-        and if layer <= @finished.size {
-          @is_reached_by(layer, nm, 0)
-        } else {
-          if layer == @finished.size + 1 {
-            known = @narrowed(layer)
-            nm.units * 2 + 1 >= known.low.units + known.high.units
-          }
-        })
-  }
-
-  if event is :withdrawal(withdrawn) {
-    stands = @standing.any(measurement => measurement.number == withdrawn.measurement)
-    return if stands { none } else { :not_standing(withdrawn.measurement) }
-  }
-
-  if event is :setting(Setting { layer, nm, .. }) {
-    if layer < 1 or layer > @design.layers.size { return :no_such_layer(layer) }
-    already = @already_on(layer)
-    if layer <= @finished.size and nm != already { return :already_finished(layer, already) }
-    return if nm < already { :already_thicker(layer, already) } else { none }
-  }
-
-  :measurement(Measurement { layer, thickness, .. }) = event else return none
-  if layer < 1 or layer > @design.layers.size { return :no_such_layer(layer) }
-  if layer > @layer_number() { return :not_reached(layer) }
-  known = @narrowed(layer)
-  if known.overlaps(thickness) {
-    none
-  } else {
-    :contradicts(LayerRange { layer, thickness: known })
   }
 }
 
