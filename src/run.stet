@@ -1,8 +1,9 @@
 // What's known about one batch of lenses. Events are the only way to change it, whether they're new
-// or are replayed from the journal.
-part run/objections
+// or are replayed from the journal. This file has its ranges and the order of its events, and the
+// parts in run/ have what each event does.
+part run/depositing, run/measuring, run/objections, run/revising, run/truth
 
-import ./events { Event, LayerRange, Measurement, Plan, Setting }
+import ./events { Event, LayerRange, Measurement, Plan, Reading, Rescue, Setting, Withdrawal }
 import ./exposure { Exposure }
 import ./narrowing { Cut, Standing }
 import ./recipe { Recipe, Seconds }
@@ -138,28 +139,6 @@ pub fn Run.rules_out_bare_lenses(self) -> Bool {
   false
 }
 
-pub fn Run.next_measurement(self, layer: Int, thickness: Range) -> Measurement {
-  Measurement { number: @last_measurement + 1, layer, thickness }
-}
-
-pub fn Run.next_setting(self, layer: Int, nm: Amount) -> Setting {
-  Setting { revision: @revision + 1, layer, nm }
-}
-
-pub fn Run.next_exposure(self, seconds: Seconds) -> Exposure {
-  require @phase is :ready
-
-  Exposure {
-    step: @last_step + 1,
-    revision: @revision,
-    layer: @layer_number(),
-    material: @design.layers[@finished.size].material,
-    nm_per_second: @design.material_of(@finished.size).nm_per_second,
-    seconds,
-    limit: @remaining[0],
-  }
-}
-
 // Each layer's thickness in the end, if the recipe that's in force is followed.
 pub fn Run.outlook(self) -> List<Range> {
   claim @ends_at(result)
@@ -201,47 +180,18 @@ pub fn Run.outlook_with(self, plan: [Amount]) -> List<Range> {
   })
 }
 
-// Whether each layer's true thickness is within its range, leaving out an exposure that's under
-// way.
-pub spec fn Run.bounds(self, truth: [Nm]) -> Bool {
-  truth.size == @design.layers.size and every at, nm in truth {
-    if at < @finished.size {
-      @finished[at].low <= nm <= @finished[at].high
-    } else if at == @finished.size {
-      @current.low <= nm <= @current.high
-    } else {
-      nm == 0
-    }
-  }
-}
-
-// Whether a measurement, carried forward to now, holds its layer's true thickness.
-spec fn Run.is_true(self, measurement: Standing, truth: [Nm]) -> Bool {
-  at = measurement.layer - 1
-  if at < 0 or at > @finished.size or at >= truth.size { return false }
-  by_readings = if at < @finished.size { @finished[at] } else { @current }
-  measurement.cut.leaves(by_readings.low, by_readings.high, truth[at])
-}
-
-// Whether the lenses went from `was` to `now`, as far as the chamber's specification lets them by
-// the time of this event. An exposure adds what was read, or else anything up to the most that it
-// can.
-spec fn could_become(was: [Nm], now: [Nm], phase: Phase, event: Event) -> Bool {
-  now.size == was.size and every at, nm in now {
-    if phase is :exposing(open) and at + 1 == open.layer {
-      if event is :reading(reading) {
-        nm == was[at] + reading.growth
-      } else {
-        was[at] <= nm <= was[at] + open.most_growth()
-      }
-    } else {
-      nm == was[at]
-    }
-  }
-}
-
 // Whether the event may come next.
 pub fn Run.allows(self, event: Event) -> Bool {
+  // A lost reading stops all deposition until a rescue or a setting, and so does a strip.
+  claim if result and @phase is :exposing(_) { event is :reading(_) | :interrupted(_) }
+  claim if result and @phase is :interrupted {
+    event is :rescue(_) | :strip(_) | :measurement(_) | :withdrawal(_) | :setting(_)
+  }
+
+  claim if result and @phase is :condemned(_) | :complete {
+    event is :measurement(_) | :withdrawal(_) | :setting(_)
+  }
+
   match event {
     :exposure(open) =>
       @phase is :ready and @remaining[0] > 0 and open == @next_exposure(open.seconds)
@@ -267,145 +217,18 @@ pub fn Run.allows(self, event: Event) -> Bool {
   }
 }
 
-spec fn moves_outlook(event: Event) -> Bool {
-  event is :interrupted(_) | :rescue(_) | :measurement(_) | :withdrawal(_) | :setting(_)
-}
-
 pub fn Run.apply(edit self, event: Event) {
   claim succeeds == (old self).allows(event)
   claim if fails { identical(self, old self) }
-  claim identical(@design, old @design)
+  claim if succeeds { follows_its_rules(old self, self, event) }
+  claim leaves_the_rest_alone(old self, self, event)
 
-  // Material only goes to the first unfinished layer, by the latest recipe that was applied.
-  claim if succeeds and event is :exposure(open) {
-    open.layer == @finished.size + 1 and open.revision == @revision and open.limit == @remaining[0]
-  }
+  // What's really on the lenses stays within the ranges, and a true measurement stays true.
+  claim if succeeds { ranges_stay_true(old self, self, event) }
+  claim if succeeds { measurements_stay_true(old self, self, event) }
 
-  // It's that layer's material at its own rate, and the step's number has never been used.
-  claim if succeeds and event is :exposure(open) {
-    open.material == @design.layers[@finished.size].material
-      and @design.materials.get(open.material) is some(material)
-      and open.nm_per_second == material.nm_per_second
-      and open.step == old @last_step + 1
-      and @phase == :exposing(open)
-  }
-
-  // The counts that are compared with the chamber's are of exposures, and of the last one read.
-  claim @last_step == old @last_step + if succeeds and event is :exposure(_) { 1 } else { 0 }
-  claim @last_step_read
-    == if succeeds and event is :reading(_) { @last_step } else { old @last_step_read }
-
-  // A layer is finished by that event alone, and only once it has had all that the recipe asks.
-  claim if succeeds and event is :finished(done) {
-    old @remaining[0] == 0
-      and done.thickness == old @current
-      and @finished == old @finished + [done.thickness]
-  } else {
-    @finished == old @finished
-  }
-
-  // What's really on the lenses stays within the bounds.
-  claim every was: List<Nm> {
-    every now: List<Nm> {
-      if succeeds and (old self).bounds(was) and could_become(was, now, old @phase, event) {
-        @bounds(now)
-      }
-    }
-  }
-
-  // A measurement stands under a new number, and is true if the layer is within what it says. No
-  // other measurement has a say in that.
-  claim if succeeds and event is :measurement(taken) {
-    @last_measurement == taken.number == old @last_measurement + 1
-      and @standing.last() is some(added)
-      and @standing == old @standing + [added]
-      and added.number == taken.number
-      and added.layer == taken.layer
-      and every truth: List<Nm> {
-        if @bounds(truth) {
-          @is_true(added, truth)
-            == (taken.thickness.low <= truth[taken.layer - 1] <= taken.thickness.high)
-        }
-      }
-  } else {
-    @last_measurement == old @last_measurement
-  }
-
-  // Once it's true it stays so, whatever is deposited, measured or withdrawn.
-  claim every measurement: Standing {
-    every was: List<Nm> {
-      every now: List<Nm> {
-        if succeeds
-            and (old self).is_true(measurement, was)
-            and could_become(was, now, old @phase, event) {
-          @is_true(measurement, now)
-        }
-      }
-    }
-  }
-
-  // It stands, unchanged, until it's withdrawn.
-  claim if succeeds and event is :withdrawal(withdrawn) {
-    @standing == (old @standing).filter(measurement => measurement.number != withdrawn.measurement)
-  }
-
-  claim if event is not :measurement(_) | :withdrawal(_) { @standing == old @standing }
-
-  // Neither changes what the readings give, or the recipe.
-  claim if event is :measurement(_) | :withdrawal(_) {
-    @current == old @current and @remaining == old @remaining and @revision == old @revision
-  }
-
-  // A setting is the next revision. Its layer ends where it says, and no other layer gets more or
-  // less than it was going to.
-  claim if succeeds and event is :setting(Setting { layer, nm, .. }) {
-    @revision == old @revision + 1
-      and @current == old @current
-      and (if layer <= @finished.size { @is_reached_by(layer, nm, 0) })
-      and every at, more in @remaining {
-        if @finished.size + 1 + at == layer {
-          @is_reached_by(layer, nm, more)
-        } else {
-          more == old @remaining[at]
-        }
-      }
-  }
-
-  // It takes the place of a rescue that's due, or of advice that it lifts. Otherwise it leaves a
-  // run where it stands.
-  claim if succeeds and event is :setting(setting) {
-    @phase == if old @phase is :interrupted or setting.lifts_advice { :ready } else { old @phase }
-  }
-
-  // A lost reading stops all deposition until a rescue or a setting, and so does a strip.
-  claim if succeeds and old @phase is :exposing(_) { event is :reading(_) | :interrupted(_) }
-  claim if succeeds and event is :interrupted(_) { @phase is :interrupted }
-  claim if succeeds and old @phase is :interrupted {
-    event is :rescue(_) | :strip(_) | :setting(_)
-      or (event is :measurement(_) | :withdrawal(_) and @phase == old @phase)
-  }
-
-  claim if succeeds and event is :strip(_) { @phase is :condemned(_) }
-  claim if succeeds and old @phase is :condemned(_) | :complete {
-    event is :measurement(_) | :withdrawal(_) | :setting(_)
-  }
-
-  // Of the measurements, just those that narrow a range lift advice to strip, and a decision is
-  // then due. No other measurement or withdrawal changes where a run stands.
-  claim if succeeds and event is :measurement(taken) {
-    narrows = @narrowed(taken.layer) != (old self).narrowed(taken.layer)
-    @phase == if old @phase is :condemned(_) and narrows { :interrupted } else { old @phase }
-  }
-
-  claim if event is :withdrawal(_) { @phase == old @phase }
-
-  // The bound covers an exposure that deposited nothing, or all that it could.
-  claim if succeeds and event is :interrupted(_) and old @phase is :exposing(open) {
-    @current.low == old @current.low and @current.high == old @current.high + open.most_growth()
-  }
-
-  // Unless it's interrupted again or its measurements change, a run ends at just the thicknesses
-  // that its rescue was tested on.
+  // Unless it's interrupted again, a layer is set or its measurements change, a run ends at just
+  // the thicknesses that its rescue was tested on.
   claim if succeeds and event is :rescue(rescue) {
     @outlook() == (old self).outlook_with(rescue.remaining)
   }
@@ -417,46 +240,47 @@ pub fn Run.apply(edit self, event: Event) {
 
   if not @allows(event) { fail OutOfOrder {} }
   match event {
-    :exposure(open) => (@phase, @last_step) = (:exposing(open), open.step)
-    :reading(reading) => {
-      @current = @current.plus(reading.growth)
-      @assumed = @assumed.plus(reading.growth)
-      @remaining[0] -= reading.growth
-      (@phase, @last_step_read) = (:ready, reading.step)
-    }
-    :finished(layer) => {
-      @finished.push(layer.thickness)
-      @remaining.remove(0)
-      (@current, @assumed) = (Range.exactly(0), Range.exactly(0))
-      if @remaining.is_empty() { @phase = :complete }
-    }
+    :exposure(open) => @begin_exposure(open)
+    :reading(reading) => @add_reading(reading)
+    :finished(done) => @finish_layer(done)
     :paused => {}
-    :interrupted(layer) => (@phase, @current) = (:interrupted, layer.thickness)
-    :rescue(rescue) => {
-      (@phase, @revision, @remaining) = (:ready, rescue.revision, rescue.remaining)
-      @assumed = @narrowed(@layer_number())
-    }
+    :interrupted(cut) => @lose_reading(cut)
+    :rescue(rescue) => @adopt_rescue(rescue)
     :strip(advice) => @phase = :condemned(advice.closest)
-    :measurement(Measurement { number, layer, thickness }) => {
-      if @phase is :condemned(_) and @narrowed(layer).is_narrowed_by(thickness) {
-        @phase = :interrupted
-      }
-
-      @standing.push(Standing { number, layer, cut: Cut.of(@deposited(layer), thickness) })
-      @last_measurement = number
-    }
-    :withdrawal(withdrawn) =>
-      @standing.retain(measurement => measurement.number != withdrawn.measurement)
-    :setting(Setting { revision, layer, nm, lifts_advice }) => {
-      if layer > @finished.size {
-        @remaining[layer - @layer_number()] = nm - @already_on(layer)
-      }
-
-      if layer == @layer_number() { @assumed = @narrowed(layer) }
-      if @phase is :interrupted or lifts_advice { @phase = :ready }
-      @revision = revision
-    }
+    :measurement(taken) => @add_measurement(taken)
+    :withdrawal(withdrawn) => @withdraw_measurement(withdrawn)
+    :setting(setting) => @set_layer(setting)
   }
+}
+
+// Each event's rules stand beside the method that applies it. They're claimed of `apply`, and not
+// of that method, so that they also cover the choice of method.
+spec fn follows_its_rules(was: Run, now: Run, event: Event) -> Bool {
+  match event {
+    :exposure(open) => exposure_rules(was, now, open)
+    :reading(_) => reading_rules(now)
+    :finished(done) => finishing_rules(was, now, done)
+    :interrupted(_) => interruption_rules(was, now)
+    :paused | :rescue(_) => true
+    :strip(_) => now.phase is :condemned(_)
+    :measurement(taken) => measurement_rules(was, now, taken)
+    :withdrawal(withdrawn) => withdrawal_rules(was, now, withdrawn)
+    :setting(setting) => setting_rules(was, now, setting)
+  }
+}
+
+// The design never changes, and each of the others only by the events that it's about.
+spec fn leaves_the_rest_alone(was: Run, now: Run, event: Event) -> Bool {
+  identical(now.design, was.design)
+    and (event is :exposure(_) or now.last_step == was.last_step)
+    and (event is :reading(_) or now.last_step_read == was.last_step_read)
+    and (event is :finished(_) or now.finished == was.finished)
+    and (event is :measurement(_) or now.last_measurement == was.last_measurement)
+    and (event is :measurement(_) | :withdrawal(_) or now.standing == was.standing)
+}
+
+spec fn moves_outlook(event: Event) -> Bool {
+  event is :interrupted(_) | :rescue(_) | :measurement(_) | :withdrawal(_) | :setting(_)
 }
 
 // The run as it will be once the event is applied.
