@@ -2,10 +2,11 @@ import io
 import json
 import net
 import server/scenarios { CommandResult, read_file, run_command, start_command, wait, write_file }
-import ./events { Rescue }
+import ./events
 import ./samples
-import ./thickness
 import ./shop { check_lenses_are_good, check_rules, saved_history, true_lenses, with_run }
+import ./story { Story }
+import ./thickness
 
 with scenarios
 
@@ -102,11 +103,9 @@ test "a signal pauses the run after its next reading, so it needs no rescue" {
 
 // The example's first reading is lost, and a rescue leaves this much to deposit in that layer.
 fn rescued_by(top_up: thickness.Amount) -> List<Event> {
-  var run = Run.new(samples.antireflection())
-  exposure: Event = :exposure(run.next_exposure(1))
-  samples.apply(edit run, exposure)
-  remaining = [top_up] + run.remaining[1..]
-  [exposure, :interrupted(run.bounded_layer()), :rescue(Rescue { revision: 1, remaining })]
+  var story = Story.interrupted(samples.antireflection(), seconds: 1)
+  story.rescue([top_up] + story.run.remaining[1..])
+  story.told
 }
 
 test "a rescue that's read back is followed if it meets tolerance" {

@@ -1,39 +1,31 @@
 import ./events { Reading, Rescue }
 import ./samples
+import ./story { Story }
 import ./thickness
 
 fn header() -> Header { samples.header(samples.antireflection()) }
 
 // A layer that's interrupted, rescued and finished.
-fn story() -> List<Event> {
-  var run = Run.new(samples.antireflection()), told = List<Event>()
-  for step in 0..6 {
-    event: Event = match step {
-      0 | 3 => :exposure(run.next_exposure(2))
-      1 => :interrupted(run.bounded_layer())
-      2 => :rescue(Rescue { revision: 1, remaining: [0.5, 39, 49, 21, 35, 104] })
-      4 => :reading(Reading { step: 2, growth: 0.5 })
-      else => :finished(run.bounded_layer())
-    }
-
-    run.apply(event) catch _ { panic("the story is in order") }
-    told.push(event)
-  }
-
-  told
+fn rescued_layer() -> List<Event> {
+  var story = Story.interrupted(samples.antireflection(), seconds: 2)
+  story.rescue([0.5, 39, 49, 21, 35, 104])
+  story.expose(2)
+  story.read()
+  story.finish_layer()
+  story.told
 }
 
 fn lines_of(told: [Event]) -> List<Text> { samples.journal_lines(samples.antireflection(), told) }
 
 test "a journal reads back as it was written" {
-  text = lines_of(story()).join("")
+  text = lines_of(rescued_layer()).join("")
   history = replay(text)
-  expect history.header == header() and history.entries.map(entry => entry.event) == story()
+  expect history.header == header() and history.entries.map(entry => entry.event) == rescued_layer()
   expect history.size == text.size and history.run.finished[0].describe() == "0.500 to 1.160"
 }
 
 test "a journal that's cut anywhere keeps each whole line" {
-  lines = lines_of(story())
+  lines = lines_of(rescued_layer())
   text = lines.join("")
   for size in lines[0].size..=text.size {
     history = replay(text[..size])
@@ -45,7 +37,7 @@ test "a journal that's cut anywhere keeps each whole line" {
 }
 
 test "a changed byte is damage, unless it may be a torn last line" (position: u16, flip: u8) {
-  lines = lines_of(story())
+  lines = lines_of(rescued_layer())
   var bytes = copy lines.join("").bytes
   at = Int(position) % lines[..6].join("").size
   line_number = bytes[..at].count(byte => byte == '\n') + 1
@@ -54,7 +46,7 @@ test "a changed byte is damage, unless it may be a torn last line" (position: u1
 }
 
 test "a lost newline is damage if a line follows it, and is torn if none does" {
-  lines = lines_of(story())
+  lines = lines_of(rescued_layer())
   var joined = copy lines.join("").bytes, unended = copy lines.join("").bytes
   joined[lines[..6].join("").size - 1] = 0
   expect replay(joined) fails Damaged { line_number: 6 }
@@ -63,13 +55,13 @@ test "a lost newline is damage if a line follows it, and is torn if none does" {
 }
 
 test "a last line with a hole in it is torn" {
-  var bytes = copy lines_of(story()).join("").bytes
+  var bytes = copy lines_of(rescued_layer()).join("").bytes
   bytes[bytes.size - 20] = 0
   expect replay(bytes).entries.size == 5
 }
 
 test "lines that were dropped or swapped are damage" {
-  var dropped = lines_of(story()), swapped = lines_of(story())
+  var dropped = lines_of(rescued_layer()), swapped = lines_of(rescued_layer())
   dropped.remove_range(1, 3)
   swapped.swap(1, 2)
   expect replay(dropped.join("")) fails Damaged { line_number: 2 }
@@ -77,7 +69,9 @@ test "lines that were dropped or swapped are damage" {
 }
 
 test "a whole line that breaks the run's rules is damage, even at the end" {
-  expect replay(lines_of(story() + [story()[3]]).join("")) fails Damaged { line_number: 8 }
+  expect replay(lines_of(rescued_layer() + [rescued_layer()[3]]).join("")) fails Damaged {
+    line_number: 8,
+  }
 }
 
 test "a line with the right checksum is damage if it isn't a record of its kind" {
@@ -87,7 +81,7 @@ test "a line with the right checksum is damage if it isn't a record of its kind"
 }
 
 test "a sector of zeros over the last few lines is damage, and not one torn line" {
-  lines = lines_of(story())
+  lines = lines_of(rescued_layer())
   var bytes = copy lines.join("").bytes
   for edit byte in bytes[bytes.size - 512..] { byte = 0 }
 
@@ -95,7 +89,7 @@ test "a sector of zeros over the last few lines is damage, and not one torn line
 }
 
 test "damage across the last two lines isn't one torn line" {
-  lines = lines_of(story())
+  lines = lines_of(rescued_layer())
   var bytes = copy lines.join("").bytes
   end = lines[..6].join("").size
   (bytes[end - 2], bytes[end - 1]) = (0, 0)
@@ -108,7 +102,7 @@ test "whatever stretch is overwritten, it's damage if it starts before the last 
   size: u16,
   fill: u8,
 ) {
-  lines = lines_of(story().first_items(2 + Int(count) % 5))
+  lines = lines_of(rescued_layer().first_items(2 + Int(count) % 5))
   var bytes = copy lines.join("").bytes
   before_last = lines[..lines.size - 1].join("").size
   start = before_last - 1 - Int(from_end) % before_last
@@ -122,18 +116,11 @@ test "whatever stretch is overwritten, it's damage if it starts before the last 
 
 // A rescue of this many layers could be longer than it and the line after it are.
 test "damage across a long rescue and the last line isn't one torn line" {
-  var run = Run.new(samples.of_indexes(1.52, List.filled(101, 2.0))), told = List<Event>()
-  for step in 0..4 {
-    told.push(match step {
-      0 | 3 => :exposure(run.next_exposure(2))
-      1 => :interrupted(run.bounded_layer())
-      else => :rescue(Rescue { revision: 1, remaining: run.remaining })
-    })
+  var story = Story.interrupted(samples.of_indexes(1.52, List.filled(101, 2.0)), seconds: 2)
+  story.rescue(story.run.remaining)
+  story.expose(2)
 
-    samples.apply(edit run, told[step])
-  }
-
-  lines = samples.journal_lines(run.design, told)
+  lines = story.journal_lines()
   var bytes = copy lines.join("").bytes
   end = lines[..4].join("").size
   for edit byte in bytes[end - 20..end + each(0, 10, 30)] { byte = 0 }
@@ -148,7 +135,7 @@ test "whatever a crash leaves of one line is torn, however long that line could 
   micros: u32,
 ) {
   count = each(0..6)
-  told = story()[..count]
+  told = rescued_layer()[..count]
   past = replay(lines_of(told).join(""))
   run = past.run
   next: List<Event> = match run.phase {
@@ -186,14 +173,13 @@ test "a long rescue with no interruption before it can be torn, but only where o
 // Whether the run was interrupted, is ready, should be stripped or is complete, it can be measured.
 fn stopped_stories() -> List<List<Event>> {
   plan: events.Plan = [0, 0, 0, 0, 0, 0]
-  var complete = story()[..2] + [Event.rescue(Rescue { revision: 1, remaining: plan })]
-  for _ in plan {
-    run = (replay(lines_of(complete).join("")) catch _ { panic("it's in order") }).run
-    complete.push(:finished(run.bounded_layer()))
-  }
+  interrupted = Story.interrupted(samples.antireflection(), seconds: 2)
+  var stripped = copy interrupted, complete = copy interrupted
+  stripped.strip(plan)
+  complete.rescue(plan)
+  for _ in plan { complete.finish_layer() }
 
-  strip: Event = :strip(events.Recommendation { closest: plan })
-  [copy story()[..2], story(), story()[..2] + [strip], complete]
+  [interrupted.told, rescued_layer(), stripped.told, complete.told]
 }
 
 test "a measurement's line can be torn, however high it ends" {

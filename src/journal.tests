@@ -1,13 +1,11 @@
 import system { FakeDisk, FakeLog }
 import ./events { Rescue }
 import ./samples
+import ./story { Story }
 
 with Fs, Disk, FileInfo, FileControl = FakeDisk.new(), Log = FakeLog.new()
 
-fn create_example() {
-  id = "0123456789abcdef0123456789abcdef"
-  create("run", Header { run: id, at: Clock.now(), recipe: samples.antireflection() })
-}
+fn create_example() { create("run", samples.header(samples.antireflection())) }
 
 // Records an exposure of one second, whose reading is lost.
 fn interrupt(edit journal: Journal) {
@@ -30,24 +28,23 @@ test "a second controller is refused, and a reader isn't" {
 }
 
 test "after each kind of event, the file says just what was recorded" {
-  create_example()
-  var journal = Journal.open("run"), told = List<Event>()
-  for step in 0..10 {
-    event: Event = match step {
-      0 | 7 => :exposure(journal.run.next_exposure(1))
-      1 | 8 => :interrupted(journal.run.bounded_layer())
-      2 => :rescue(Rescue { revision: 1, remaining: [13.5, 39.1, 49.1, 21.1, 35.5, 104.7] })
-      3 => :paused
-      4 => :exposure(journal.run.next_exposure(60))
-      5 => :reading(events.Reading { step: 2, growth: 13.5 })
-      6 => :finished(journal.run.bounded_layer())
-      else => :strip(events.Recommendation { closest: journal.run.remaining })
-    }
+  var story = Story.interrupted(samples.antireflection(), seconds: 1)
+  story.rescue([13.5, 39.1, 49.1, 21.1, 35.5, 104.7])
+  story.tell(:paused)
+  story.expose(60)
+  story.read()
+  story.finish_layer()
+  story.expose(1)
+  story.lose_reading()
+  story.strip(story.run.remaining)
 
+  create_example()
+  var journal = Journal.open("run")
+  for at, event in story.told {
     journal.record(event)
-    told.push(event)
     saved = read("run").history
-    expect saved.entries.map(entry => entry.event) == told and saved.run == journal.run
+    expect saved.entries.map(entry => entry.event) == story.told[..at + 1]
+    expect saved.run == journal.run
   }
 }
 
@@ -117,12 +114,9 @@ test "a second tear at the same line is kept beside the first" {
 
 test "the recipe that's in force is judged again by each measurement" {
   create_example()
-  var run = Run.new(samples.antireflection())
-  exposure: Event = :exposure(run.next_exposure(30))
-  samples.apply(edit run, exposure)
-  rescue: Event = :rescue(Rescue { revision: 1, remaining: run.remaining })
-  told = [exposure, :interrupted(run.bounded_layer()), rescue]
-  io.save("run/journal", samples.journal_lines(run.design, told).join(""))
+  var story = Story.interrupted(samples.antireflection(), seconds: 30)
+  story.rescue(story.run.remaining)
+  io.save("run/journal", story.journal_lines().join(""))
 
   var journal = Journal.open("run")
   expect not journal.passes

@@ -2,7 +2,7 @@
 // test.
 import json
 import server/scenarios { CommandResult, run_command, start_command, write_file }
-import ./events { Event, Plan, Reading, Rescue }
+import ./events { Event, Plan }
 import ./lenses { Coat, Lenses }
 import ./main
 import ./run { Run }
@@ -11,6 +11,7 @@ import ./shop {
   check_lenses_are_good, check_rules, journal_text, saved_history, true_lenses, with_run,
   with_saved,
 }
+import ./story { Story }
 import ./textbook
 import ./thickness { Nm }
 import ./tolerance
@@ -146,22 +147,20 @@ test "a mirror that was interrupted in all its fifteen layers still passes" {
 }
 
 // The example loses its first reading, is rescued by this plan, and goes on for this many events.
-// A layer takes five: two exposures, their readings, and its end.
-fn story(plan: Plan, count: Int) -> List<Event> {
-  var run = Run.new(samples.antireflection()), told = List<Event>()
-  for at in 0..3 + count {
-    told.push(match run.phase {
-      :interrupted => :rescue(Rescue { revision: 1, remaining: plan })
-      :exposing(_) if at == 1 => :interrupted(run.bounded_layer())
-      :exposing(open) => :reading(Reading { step: open.step, growth: open.most_growth() })
-      :ready if run.remaining[0] == 0 => :finished(run.bounded_layer())
-      else => :exposure(run.next_exposure(if (at - 3) % 5 == 2 { 3600 } else { 1 }))
-    })
+fn rescued_then_stopped(plan: Plan, count: Int) -> List<Event> {
+  var story = Story.interrupted(samples.antireflection(), seconds: 1)
+  story.rescue(plan)
+  end = story.told.size + count
+  for _ in plan {
+    for seconds in [1, 3600] {
+      story.expose(seconds)
+      story.read()
+    }
 
-    samples.apply(edit run, told[at])
+    story.finish_layer()
   }
 
-  told
+  copy story.told[..end]
 }
 
 // The lenses of that run, if nothing grew that wasn't read.
@@ -190,7 +189,8 @@ test "whatever recipe was saved, and wherever it stopped, a run ends in good len
 ) {
   var plan: Plan = [13.5, 39.1, 49.1, 21.1, 35.5, 104.7]
   plan[layer] += Nm.units(Int(excess) * 50)
-  saved = samples.journal_lines(samples.antireflection(), story(plan, count)).join("")
+  saved =
+    samples.journal_lines(samples.antireflection(), rescued_then_stopped(plan, count)).join("")
   scenarios.run(main.main, autostart: false, files: [("run/journal", saved.bytes)], () => {
     before = saved_history()
     write_file("bench/lenses.json", json.encode(lenses_of(before.run)))
