@@ -1,7 +1,7 @@
 // These tests play a controller by hand, against the real chamber command.
-import server/scenarios { HostProcess, main_host, run_command, start_command, wait }
+import server/scenarios { main_host, run_command, wait }
 import ./exposure { Exposure }
-import ./main
+import ./shop { in_shop, start_chamber }
 
 with scenarios
 
@@ -20,14 +20,6 @@ fn order(step: Int, run_id: Str = our_run) -> Order {
   }
 
   Order { run: run_id, exposure, stamp: :stamped(77) }
-}
-
-fn with_chamber(scene: fn(HostProcess)) {
-  scenarios.run(main.main, autostart: false, () => {
-    process = start_command("chamber bench")
-    wait(1s)
-    scene(process)
-  })
 }
 
 fn as_controller(act: fn(edit Channel, Greeting) fails error.Error) {
@@ -49,7 +41,8 @@ fn true_thickness() -> F64 {
 }
 
 test "a reading says what grew, and the lenses outlast the chamber" {
-  with_chamber(process => {
+  in_shop(() => {
+    process = start_chamber()
     var grown = 0.0
     as_controller((edit channel, greeting) => {
       expect greeting == Greeting { last_stamp: :unstamped, has_grown: false }
@@ -60,8 +53,7 @@ test "a reading says what grew, and the lenses outlast the chamber" {
     expect 9.0 <= grown <= 11.0 and true_thickness() == grown
     process.signal(:term)
     expect process.wait_for_exit(1s) == 0
-    _ = start_command("chamber bench")
-    wait(1s)
+    _ = start_chamber()
     as_controller((edit _, greeting) => {
       expect greeting == Greeting { run: our_run, last_step: 1, last_stamp: :stamped(77) }
     })
@@ -69,7 +61,8 @@ test "a reading says what grew, and the lenses outlast the chamber" {
 }
 
 test "the shutter closes early if the controller hangs up" {
-  with_chamber(_ => {
+  in_shop(() => {
+    _ = start_chamber()
     as_controller((edit channel, _) => {
       channel.send(order(1))
       _ = tasks.sleep(4s)
@@ -81,7 +74,8 @@ test "the shutter closes early if the controller hangs up" {
 }
 
 test "the shutter closes by itself if the controller hangs" {
-  with_chamber(_ => {
+  in_shop(() => {
+    _ = start_chamber()
     as_controller((edit channel, _) => {
       channel.send(order(1))
       _ = tasks.sleep(5m)
@@ -92,7 +86,8 @@ test "the shutter closes by itself if the controller hangs" {
 }
 
 test "a repeated order, or another run's, deposits nothing" {
-  with_chamber(_ => {
+  in_shop(() => {
+    _ = start_chamber()
     as_controller((edit channel, _) => {
       channel.send(order(1))
       expect channel.receive<Reading>() is not none
@@ -105,7 +100,8 @@ test "a repeated order, or another run's, deposits nothing" {
 }
 
 test "a second chamber on the same lenses is refused" {
-  with_chamber(_ => {
+  in_shop(() => {
+    _ = start_chamber()
     expect run_command("chamber bench").stderr == "coat: that chamber is already running\n"
   })
 }

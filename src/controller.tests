@@ -4,15 +4,13 @@ import net
 import server/scenarios { CommandResult, read_file, run_command, start_command, wait, write_file }
 import ./events
 import ./samples
-import ./shop { check_lenses_are_good, check_rules, saved_history, true_lenses, with_run }
+import ./shop {
+  check_lenses_are_good, check_rules, fault, run_until, saved_history, true_lenses, with_run,
+}
 import ./story { Story }
 import ./thickness
 
 with scenarios
-
-fn refusal(message: Str) -> CommandResult {
-  CommandResult { exit_code: 3, stderr: "coat: {message}\n" }
-}
 
 test "an undisturbed run deposits just the recipe, and running it again deposits nothing" {
   with_run(samples.antireflection_json, _ => {
@@ -41,7 +39,7 @@ test "a run that's in progress can be looked at, and can't get a second controll
     first = start_command(shop.coat)
     wait(60s)
     expect run_command("status run").stdout.starts_with("Running layer 2 of 6")
-    expect run_command(shop.coat) == refusal("another controller is working on that run")
+    expect run_command(shop.coat) == shop.busy()
     first.signal(:kill)
     wait(1s)
     expect run_command("status run").stdout.starts_with("Interrupted in layer 2 of 6")
@@ -61,13 +59,13 @@ test "a journal deposits nothing on lenses that it doesn't describe" {
     before = true_lenses()
 
     _ = start_command("chamber spare")
-    expect run_command("run run --chamber spare") == refusal(Mismatch.bare_lenses.message)
+    expect run_command("run run --chamber spare") == fault(Mismatch.bare_lenses.message)
     _ = start_command("chamber stale")
-    expect run_command("run run --chamber stale") == refusal(Mismatch.lenses_behind.message)
+    expect run_command("run run --chamber stale") == fault(Mismatch.lenses_behind.message)
     _ = run_command("new second recipe.json")
-    expect run_command("run second --chamber bench") == refusal(Mismatch.other_run.message)
+    expect run_command("run second --chamber bench") == fault(Mismatch.other_run.message)
     write_file("run/journal", fresh_journal)
-    expect run_command(shop.coat) == refusal(Mismatch.journal_behind.message)
+    expect run_command(shop.coat) == fault(Mismatch.journal_behind.message)
     expect true_lenses() == before
   })
 }
@@ -188,23 +186,15 @@ fn copy_run(from: Str, to: Str) {
   write_file("{to}/journal", read_file("{from}/journal") else panic("there's a run"))
 }
 
-fn run_until(run: Str, chamber: Str, time: Duration, signal: SignalKind) {
-  controller = start_command("run {run} --chamber {chamber}")
-  wait(time)
-  controller.signal(signal)
-  wait(2s)
-}
-
 test "a journal deposits nothing on lenses that a copy of it has brought just as far" {
   with_run(samples.hasty_json, _ => {
-    _ = start_command("chamber spare")
-    wait(1s)
+    _ = shop.start_chamber("spare")
     copy_run("run", "twin")
-    run_until("run", "spare", 1.5s, :term)
-    run_until("twin", "bench", 1.5s, :term)
+    run_until(1.5s, :term, chamber: "spare")
+    run_until(1.5s, :term, run: "twin")
     before = true_lenses()
     expect before.last_step == saved_history().run.last_step
-    expect run_command(shop.coat) == refusal(Mismatch.other_copy.message)
+    expect run_command(shop.coat) == fault(Mismatch.other_copy.message)
     expect true_lenses() == before
   })
 }
@@ -216,14 +206,13 @@ test "however runs are copied and chambers mixed up, a journal coats only lenses
   turns: [Turn; 5],
 ) {
   with_run(samples.antireflection_json, _ => {
-    _ = start_command("chamber spare")
-    wait(1s)
+    _ = shop.start_chamber("spare")
     copy_run("run", "twin")
     for turn in turns {
       (run, other) = if turn.is_twin { ("twin", "run") } else { ("run", "twin") }
       chamber = if turn.is_spare { "spare" } else { "bench" }
       before = true_lenses(chamber)
-      run_until(run, chamber, 0.5s, if turn.is_killed { :kill } else { :term })
+      run_until(0.5s, if turn.is_killed { :kill } else { :term }, run, chamber)
       if true_lenses(chamber) != before { check_rules(run, chamber) }
       if turn.is_copied_after { copy_run(run, other) }
     }
@@ -232,7 +221,7 @@ test "however runs are copied and chambers mixed up, a journal coats only lenses
 
 test "lenses that were saved without a stamp are still known by their run and their count" {
   with_run(samples.hasty_json, chamber => {
-    run_until("run", "bench", 1.5s, :term)
+    run_until(1.5s, :term)
     chamber.signal(:term)
     wait(1s)
     saved = read_file("bench/lenses.json") else panic("there are lenses")
@@ -248,7 +237,7 @@ test "lenses that were saved without a stamp are still known by their run and th
 test "a run that's measured in its first exposure refuses another chamber's bare lenses" {
   with_run(samples.seldom_read_json(), _ => {
     _ = start_command("chamber spare")
-    run_until("run", "bench", 9s, :kill)
+    run_until(9s, :kill)
     nm = true_lenses().coats[0].nm
     expect run_command("measure run 1 {nm - 0.1} {nm + 0.1}").exit_code == 0
 
@@ -265,11 +254,11 @@ test "a run that's measured in its first exposure refuses another chamber's bare
 test "bare lenses are refused just while some layer's range starts above 0" {
   with_run(samples.antireflection_json.replace("0.15", "100"), _ => {
     _ = start_command("chamber spare")
-    run_until("run", "bench", 9s, :kill)
+    run_until(9s, :kill)
 
     // Layer 1 gets no more, and layer 2 loses its first reading too.
     expect run_command("set run 1 1.65").exit_code == 0
-    run_until("run", "bench", 9s, :kill)
+    run_until(9s, :kill)
     (commands, is_refused): (List<Text>, Bool) = each(
       ([], false),
       (["measure run 1 0 3", "measure run 2 0 8"], false),
@@ -285,7 +274,7 @@ test "bare lenses are refused just while some layer's range starts above 0" {
     expect saved_history().run.finished.size == 1 and saved_history().run.last_step_read == 0
     result = run_command("run run --chamber spare")
     if is_refused {
-      expect result == refusal(Mismatch.bare_lenses.message) and shop.journal_text() == before
+      expect result == fault(Mismatch.bare_lenses.message) and shop.journal_text() == before
     } else {
       expect result.exit_code == 0
     }
@@ -294,13 +283,13 @@ test "bare lenses are refused just while some layer's range starts above 0" {
 
 test "lenses are still bare after an exposure that added nothing" {
   with_run(samples.seldom_read_json(), _ => {
-    run_until("run", "bench", 9s, :kill)
+    run_until(9s, :kill)
     var untouched = true_lenses()
     untouched.coats[0].nm = 0
     write_file("spare/lenses.json", json.encode(untouched))
     _ = start_command("chamber spare")
 
     expect run_command("measure run 1 2 3").exit_code == 0
-    expect run_command("run run --chamber spare") == refusal(Mismatch.bare_lenses.message)
+    expect run_command("run run --chamber spare") == fault(Mismatch.bare_lenses.message)
   })
 }

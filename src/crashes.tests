@@ -1,17 +1,14 @@
 // These tests crash the real commands, and compare the journal with what's truly on the lenses.
 import tasks
-import server/scenarios { HostProcess, power_loss, read_file, run_command, start_command, wait }
+import server/scenarios {
+  CommandResult, HostProcess, power_loss, read_file, run_command, start_command, wait,
+}
 import ./samples
-import ./shop { check_lenses_are_good, check_rules, saved_history, true_lenses, with_run }
+import ./shop {
+  check_lenses_are_good, check_rules, run_until, saved_history, true_lenses, with_run, with_saved,
+}
 
 with scenarios
-
-fn kill_controller_after(time: Duration) {
-  controller = start_command(shop.coat)
-  wait(time)
-  controller.signal(:kill)
-  wait(1s)
-}
 
 // It also waits for an exposure that's under way to end.
 fn restart_if_dead(chamber: HostProcess) {
@@ -41,7 +38,7 @@ fn check_recovery(chamber: HostProcess) {
 
 test "a killed run is bounded, rescued and finished" {
   with_run(samples.antireflection_json, _ => {
-    kill_controller_after(70.5s)
+    run_until(70.5s, :kill)
     check_rules()
     rescued = run_command(shop.coat)
     lines = rescued.stdout.lines()
@@ -54,7 +51,7 @@ test "a killed run is bounded, rescued and finished" {
 
 test "rescue saves its decision without the chamber, and only once" {
   with_run(samples.hasty_json, chamber => {
-    kill_controller_after(0.5s)
+    run_until(0.5s, :kill)
     chamber.signal(:kill)
     expect run_command("rescue run").stdout.ends_with("Ready for layer 1 of 2, by revision 1.\n")
     saved = read_file("run/journal")
@@ -64,13 +61,31 @@ test "rescue saves its decision without the chamber, and only once" {
   })
 }
 
+test "a run that passes with just what was left is rescued" {
+  (name, layers) = each(("pair", 2), ("single", 1))
+  with_saved(name, _ => {
+    expect run_command("rescue run").exit_code == 0
+    expect run_command("rescue run")
+      == CommandResult { stdout: "Ready for layer 1 of {layers}, by revision 1.\n" }
+  })
+}
+
+test "a run that lost too long a reading is still stripped" {
+  with_saved("splitter", _ => {
+    expect run_command("rescue run") == CommandResult {
+      exit_code: 1,
+      stdout: "layer 1 was interrupted at 0.000 to 3.300 nm\n{shop.no_rescue}{shop.strip_advice}",
+    }
+  })
+}
+
 test "lenses that should be stripped get nothing more" {
   with_run(samples.hasty_json, _ => {
-    kill_controller_after(3.6s)
+    run_until(3.6s, :kill)
     before = true_lenses()
     for command in [shop.coat, shop.coat, "rescue run"] {
       result = run_command(command)
-      expect result.exit_code == 1 and result.stdout.contains("Strip the lenses.")
+      expect result.exit_code == 1 and result.stdout.ends_with(shop.strip_advice)
     }
 
     expect true_lenses() == before and saved_history().entries.last()?.event is some(:strip(_))
@@ -88,7 +103,7 @@ test "whatever fails during a run, the rules hold" {
 
 test "whatever fails during a rescue, the rules hold" {
   with_run(samples.hasty_json, chamber => {
-    kill_controller_after(1.5s)
+    run_until(1.5s, :kill)
     _ = simulate(() => run_command(shop.coat))
     check_recovery(chamber)
   })
@@ -96,7 +111,7 @@ test "whatever fails during a rescue, the rules hold" {
 
 test "a rescue that's followed is durable, even if its first save went wrong" {
   with_run(samples.hasty_json, chamber => {
-    kill_controller_after(1.5s)
+    run_until(1.5s, :kill)
     _ = simulate(() => run_command("rescue run"))
     restart_if_dead(chamber)
     _ = start_command(shop.coat)
@@ -127,9 +142,7 @@ test "two controllers that start at once deposit each layer once" {
   with_run(samples.hasty_json, _ => {
     results = simulate(only: [], () => tasks.map_index(2, _ => run_command(shop.coat)))
     expect results.any(result => result.exit_code == 0)
-    expect results.all(
-      result => result.exit_code == 0 or result.stderr.contains("another controller")
-    )
+    expect results.all(result => result.exit_code == 0 or result == shop.busy())
     check_lenses_are_good()
     expect saved_history().run.revision == 0
   })
@@ -137,12 +150,10 @@ test "two controllers that start at once deposit each layer once" {
 
 test "two rescues that start at once save one decision" {
   with_run(samples.hasty_json, _ => {
-    kill_controller_after(0.5s)
+    run_until(0.5s, :kill)
     results = simulate(only: [], () => tasks.map_index(2, _ => run_command("rescue run")))
     expect results.any(result => result.exit_code == 0)
-    expect results.all(
-      result => result.exit_code == 0 or result.stderr.contains("another controller")
-    )
+    expect results.all(result => result.exit_code == 0 or result == shop.busy())
     expect saved_history().entries.size == 3 and saved_history().run.revision == 1
     check_rules()
   })
@@ -159,7 +170,7 @@ test "two rescues that find an unfit recipe at once replace it once" {
 
 test "status and history say when they've left out a bad last line" {
   with_run(samples.hasty_json, _ => {
-    kill_controller_after(1.5s)
+    run_until(1.5s, :kill)
     spoiled = (read_file("run/journal") else "").replace(`"step":2`, `"step":3`)
     scenarios.write_file("run/journal", spoiled)
     result = run_command(each("status run", "history run"))
@@ -171,7 +182,7 @@ test "status and history say when they've left out a bad last line" {
 
 test "whichever byte of a journal is changed, status doesn't pass over it" (from_end: u16) {
   with_run(samples.hasty_json, _ => {
-    kill_controller_after(1.5s)
+    run_until(1.5s, :kill)
     expect run_command("status run").stderr.is_empty()
     var bytes = scenarios.read_file_bytes("run/journal") else panic("there's a journal")
     bytes[bytes.size - 1 - Int(from_end) % bytes.size] ^= 1
@@ -242,7 +253,7 @@ test "whatever fails while a false measurement is withdrawn, it's gone if that w
 
 test "of two measurements at once that contradict each other, one is recorded" {
   with_run(samples.hasty_json, _ => {
-    kill_controller_after(0.5s)
+    run_until(0.5s, :kill)
     commands = ["measure run 1 0 1", "measure run 1 5 6"]
     results = simulate(only: [], () => tasks.map_index(2, at => run_command(commands[at])))
     expect results.count(result => result.exit_code == 0) == 1
@@ -267,9 +278,9 @@ const set_first_layer = "set run 1 16.2"
 
 test "a killed run is set by hand, and finished by that revision" {
   with_run(samples.hasty_json, _ => {
-    kill_controller_after(0.5s)
+    run_until(0.5s, :kill)
     expect run_command(set_first_layer).stdout.ends_with("Ready for layer 1 of 2, by revision 1.\n")
-    expect run_command(shop.coat) == scenarios.CommandResult {
+    expect run_command(shop.coat) == CommandResult {
       stdout: """
         layer 1 finished at 12.900 to 19.500 nm
         layer 2 finished at 123.000 nm
@@ -284,7 +295,7 @@ test "a killed run is set by hand, and finished by that revision" {
 
 test "whatever fails while a layer is set, what's printed is durable" {
   with_run(samples.hasty_json, chamber => {
-    kill_controller_after(0.5s)
+    run_until(0.5s, :kill)
     printed = simulate(() => run_command(set_first_layer)).stdout
     power_loss()
     expect saved_history().run.revision == 1 or not printed.contains(" set to ")
@@ -294,7 +305,7 @@ test "whatever fails while a layer is set, what's printed is durable" {
 
 test "of two settings at once, neither undoes the other" {
   with_run(samples.hasty_json, _ => {
-    kill_controller_after(0.5s)
+    run_until(0.5s, :kill)
     commands = [set_first_layer, "set run 2 122"]
     results = simulate(only: [], () => tasks.map_index(2, at => run_command(commands[at])))
     saved = results.count(result => result.exit_code == 0)

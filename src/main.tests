@@ -1,17 +1,13 @@
 // These tests run the real main on a simulated machine.
 import server/scenarios { CommandResult, read_file, run_command, start_command, wait, write_file }
 import ./samples
-import ./shop { journal_text, with_saved }
+import ./shop { fault, in_shop, journal_text, with_saved }
 
 with scenarios
 
-fn in_shop(scene: fn()) {
-  scenarios.run(main, autostart: false, files: [("ar.json", samples.antireflection_json)], scene)
-}
-
 test "check shows each color, and says which are out of tolerance" {
   in_shop(() => {
-    expect run_command("check ar.json").exit_code == 0
+    expect run_command("check recipe.json").exit_code == 0
     narrow = samples.antireflection_json.replace(`"step_nm": 20`, `"step_nm": 140`)
     write_file("wide.json", narrow.replace("680", "700"))
     expect run_command("check wide.json") == CommandResult {
@@ -39,7 +35,7 @@ test "a recipe that can't be read is refused" {
 
 test "a new run is ready for its first layer, and has a history" {
   in_shop(() => {
-    expect run_command("new run ar.json") == CommandResult {}
+    expect run_command("new run recipe.json") == CommandResult {}
     expect run_command("status run").stdout.starts_with("""
       Ready for layer 1 of 6, by the original recipe.
 
@@ -48,8 +44,7 @@ test "a new run is ready for its first layer, and has a history" {
           2  SiO2           39.100             -    39.100
       """)
     expect run_command("history run").stdout.ends_with(" created, with 6 layers\n")
-    expect run_command("new run ar.json")
-      == CommandResult { exit_code: 3, stderr: "coat: there's already a run in that folder\n" }
+    expect run_command("new run recipe.json") == fault("there's already a run in that folder")
   })
 }
 
@@ -57,17 +52,15 @@ test "a recipe that misses its own tolerance starts no run" {
   in_shop(() => {
     write_file("tight.json", samples.antireflection_json.replace("0.15", "0.05"))
     expect run_command("new run tight.json").exit_code == 1
-    expect run_command("status run")
-      == CommandResult { exit_code: 3, stderr: "coat: \"run/\": no such file or folder\n" }
+    expect run_command("status run") == fault("\"run/\": no such file or folder")
   })
 }
 
 test "a damaged journal is reported, with its line" {
   in_shop(() => {
-    _ = run_command("new run ar.json")
+    _ = run_command("new run recipe.json")
     write_file("run/journal", (read_file("run/journal") else "").replace("13.7", "31.7"))
-    expect run_command("status run")
-      == CommandResult { exit_code: 3, stderr: "coat: the journal is damaged at line 1\n" }
+    expect run_command("status run") == fault("the journal is damaged at line 1")
   })
 }
 
@@ -153,8 +146,7 @@ test "nothing is decided from a journal with a changed reading" {
   with_saved("every_event", saved => {
     damaged = saved.replace(`"growth":16`, `"growth":15`)
     write_file("run/journal", damaged)
-    expect run_command("rescue run")
-      == CommandResult { exit_code: 3, stderr: "coat: the journal is damaged at line 3\n" }
+    expect run_command("rescue run") == fault("the journal is damaged at line 3")
     expect journal_text() == damaged
   })
 }

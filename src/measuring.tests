@@ -107,8 +107,7 @@ test "a run can't be measured, or a measurement withdrawn, while a controller ha
     expect run_command("measure run 1 0 0").exit_code == 0
     _ = start_command(shop.coat)
     wait(60s)
-    expect run_command(each("measure run 1 0 99", "withdraw run 1"))
-      == CommandResult { exit_code: 3, stderr: "coat: another controller is working on that run\n" }
+    expect run_command(each("measure run 1 0 99", "withdraw run 1")) == shop.busy()
 
     expect saved_history().run.standing.size == 1
   })
@@ -134,10 +133,7 @@ test "only a measurement that stands can be withdrawn, and a lost reading is rec
       expect run_command(command).exit_code == 0
     }
 
-    controller = start_command(shop.coat)
-    wait(0.5s)
-    controller.signal(:kill)
-    wait(1s)
+    shop.run_until(0.5s, :kill)
     before = journal_text()
     for number in ["1", "3", "0", "-2", "two"] {
       result = run_command("withdraw run {number}")
@@ -174,10 +170,8 @@ test "a measurement lifts advice to strip, and the rescue is held if it's withdr
     expect run_command("withdraw run 1")
       == CommandResult { stdout: "measurement 1 was withdrawn\n{held}" }
     expect run_command("status run").stdout.starts_with(held)
-    expect run_command("rescue run") == CommandResult {
-      exit_code: 1,
-      stdout: "no rescue was found: strip the lenses\n{strip_advice}",
-    }
+    expect run_command("rescue run")
+      == CommandResult { exit_code: 1, stdout: shop.no_rescue + strip_advice }
   })
 }
 

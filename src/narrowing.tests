@@ -1,5 +1,5 @@
-// Compares a run's ranges with a slow model, which follows the ticket's words from the start of the
-// run each time that it's asked.
+// Compares a run's ranges with a slow model, which goes through every reading, lost reading and
+// standing measurement from the start of the run each time that it's asked.
 import ./events { Event, Reading, Rescue, Withdrawal }
 import ./run { Run }
 import ./samples

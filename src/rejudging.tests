@@ -4,7 +4,6 @@ import json
 import server/scenarios { CommandResult, run_command, start_command, write_file }
 import ./events { Event, Plan }
 import ./lenses { Coat, Lenses }
-import ./main
 import ./run { Run }
 import ./samples
 import ./shop {
@@ -57,14 +56,8 @@ test "a saved rescue that's far off is replaced by way of the original design" {
 
 test "a saved rescue that has gone too far to replace ends in a recommendation to strip" {
   with_saved("hopeless", before => {
-    expect run_command("rescue run") == CommandResult {
-      exit_code: 1,
-      stdout: """
-        no rescue was found: strip the lenses
-        Strip the lenses. Even the closest plan that was found misses the tolerance.
-
-        """,
-    }
+    expect run_command("rescue run")
+      == CommandResult { exit_code: 1, stdout: shop.no_rescue + shop.strip_advice }
 
     expect journal_text().starts_with(before)
   })
@@ -191,7 +184,7 @@ test "whatever recipe was saved, and wherever it stopped, a run ends in good len
   plan[layer] += Nm.units(Int(excess) * 50)
   saved =
     samples.journal_lines(samples.antireflection(), rescued_then_stopped(plan, count)).join("")
-  scenarios.run(main.main, autostart: false, files: [("run/journal", saved.bytes)], () => {
+  shop.in_shop([("run/journal", saved.bytes)], () => {
     before = saved_history()
     write_file("bench/lenses.json", json.encode(lenses_of(before.run)))
     _ = start_command("chamber bench")

@@ -145,8 +145,7 @@ test "a layer can't be set while a controller has the run" {
   with_run(samples.antireflection_json, _ => {
     _ = start_command(shop.coat)
     wait(60s)
-    expect run_command("set run 6 104.2")
-      == CommandResult { exit_code: 3, stderr: "coat: another controller is working on that run\n" }
+    expect run_command("set run 6 104.2") == shop.busy()
     expect saved_history().run.revision == 0
   })
 }

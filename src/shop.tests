@@ -1,20 +1,40 @@
-// A simulated machine with a chamber running on it, for tests of the real commands.
+// A simulated machine for tests of the real commands, and the lines that several of them expect.
 import json
-import server/scenarios { HostProcess, read_file, run_command, start_command }
+import unix { SignalKind }
+import server/scenarios { CommandResult, HostProcess, read_file, run_command, start_command, wait }
 import ./history { History }
 import ./lenses { Lenses }
 import ./main
-import ./textbook
 import ./recipe
+import ./samples
+import ./textbook
 
 pub const coat = "run run --chamber bench"
+
+pub const no_rescue = "no rescue was found: strip the lenses\n"
 
 pub const strip_advice =
   "Strip the lenses. Even the closest plan that was found misses the tolerance.\n"
 
-// The scene begins with a new run in run/, and bare lenses in bench/.
+// How a command ends when there's trouble with the disk, the journal or the chamber.
+pub fn fault(message: Str) -> CommandResult {
+  CommandResult { exit_code: 3, stderr: "coat: {message}\n" }
+}
+
+pub fn busy() -> CommandResult { fault("another controller is working on that run") }
+
+// The scene begins with nothing running, the example in recipe.json, and any other files.
+pub fn in_shop(files: [(Str, [u8])] = [], scene: fn()) {
+  scenarios.run(main.main, autostart: false, files: files, () => {
+    scenarios.write_file("recipe.json", samples.antireflection_json)
+    scene()
+  })
+}
+
+// The scene begins with a new run of this recipe in run/, and a chamber starting in bench/.
 pub fn with_run(recipe_json: [u8], scene: fn(HostProcess)) {
-  scenarios.run(main.main, autostart: false, files: [("recipe.json", recipe_json)], () => {
+  in_shop(() => {
+    scenarios.write_file("recipe.json", recipe_json)
     chamber = start_command("chamber bench")
     expect run_command("new run recipe.json").exit_code == 0
     scene(chamber)
@@ -23,12 +43,25 @@ pub fn with_run(recipe_json: [u8], scene: fn(HostProcess)) {
 
 const saved_journals = embed "journals/"
 
-// The scene has that journal in the folder run/, and is given its text.
+// The scene has that journal in run/, and is given its text.
 pub fn with_saved(name: Str, scene: fn(Str)) {
   (_, bytes) = saved_journals.first_where(file => file.0 == name) else panic("it's in journals/")
-  scenarios.run(main.main, autostart: false, files: [("run/journal", bytes)], () => {
-    scene(journal_text())
-  })
+  in_shop([("run/journal", bytes)], () => scene(journal_text()))
+}
+
+// It's listening by the time that this returns.
+pub fn start_chamber(folder: Str = "bench") -> HostProcess {
+  chamber = start_command("chamber {folder}")
+  wait(1s)
+  chamber
+}
+
+// Starts a controller, sends it the signal after this long, and gives it time to end.
+pub fn run_until(time: Duration, signal: SignalKind, run: Str = "run", chamber: Str = "bench") {
+  controller = start_command("run {run} --chamber {chamber}")
+  wait(time)
+  controller.signal(signal)
+  wait(2s)
 }
 
 pub fn journal_text() -> Text { read_file("run/journal") else panic("there's a journal") }
