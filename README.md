@@ -90,7 +90,7 @@ line's checksum, so that a journal can tell its own lenses.
 A search then adjusts the rest of that layer and the later ones, until the coating is in tolerance
 at every combination of thicknesses in that range and in any that earlier crashes left. It looks
 near the old recipe and then near the original design, and last tries what's still to deposit,
-unchanged. **It can miss even a nearby rescue.** In [src/journals/near](src/journals/near) it
+unchanged. **It can miss even a nearby rescue.** In [src/journals/rescue_missed](src/journals/rescue_missed) it
 advised stripping, though half a nanometer more on layer 5 passes. You can `set` such a plan by
 hand.
 

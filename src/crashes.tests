@@ -62,7 +62,7 @@ test "rescue saves its decision without the chamber, and only once" {
 }
 
 test "a run that passes with just what was left is rescued" {
-  (name, layers) = each(("pair", 2), ("single", 1))
+  (name, layers) = each(("two_layers_pass_unchanged", 2), ("one_layer_passes_unchanged", 1))
   with_saved(name, _ => {
     expect run_command("rescue run").exit_code == 0
     expect run_command("rescue run")
@@ -71,7 +71,7 @@ test "a run that passes with just what was left is rescued" {
 }
 
 test "a run that lost too long a reading is still stripped" {
-  with_saved("splitter", _ => {
+  with_saved("read_too_seldom", _ => {
     expect run_command("rescue run") == CommandResult {
       exit_code: 1,
       stdout: "layer 1 was interrupted at 0.000 to 3.300 nm\n{shop.no_rescue}{shop.strip_advice}",

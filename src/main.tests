@@ -152,7 +152,7 @@ test "nothing is decided from a journal with a changed reading" {
 }
 
 test "while a controller waits for its chamber, a recorded interruption still shows" {
-  with_saved("lost", _ => {
+  with_saved("crashed_twice_in_layer_3", _ => {
     is_recorded = each(false, true)
     if is_recorded { expect run_command("measure run 3 24 25").exit_code == 0 }
     _ = start_command(shop.coat)

@@ -6,7 +6,7 @@ import ./shop { journal_text, saved_history, strip_advice, with_run, with_saved 
 with scenarios
 
 test "a measurement can settle the doubt about a complete run" {
-  with_saved("two", before => {
+  with_saved("two_ranges_miss", before => {
     measured = "measurement 1: layer 3 measured at 114.800 to 115.600 nm\n"
     expect run_command("measure run 3 114.8 115.6")
       == CommandResult { stdout: "{measured}Complete, by revision 3.\n" }
@@ -36,7 +36,7 @@ test "a measurement can settle the doubt about a complete run" {
 }
 
 test "a measurement that leaves the doubt still exits with 0, and an exact one has one figure" {
-  with_saved("two", _ => {
+  with_saved("two_ranges_miss", _ => {
     expect run_command("measure run 2 96.599 96.599") == CommandResult {
       stdout: """
         measurement 1: layer 2 measured at 96.599 nm
@@ -48,7 +48,7 @@ test "a measurement that leaves the doubt still exits with 0, and an exact one h
 }
 
 test "a lost reading counts, and is recorded only if the measurement is" {
-  with_saved("lost", before => {
+  with_saved("crashed_twice_in_layer_3", before => {
     expect run_command("measure run 3 25.179 25.678") == CommandResult {
       exit_code: 2,
       stderr: "coat: that contradicts what's known of layer 3: 23.198 to 25.178 nm\n",
@@ -75,7 +75,7 @@ test "a lost reading counts, and is recorded only if the measurement is" {
 }
 
 test "a bad measurement records nothing" {
-  with_saved("lost", before => {
+  with_saved("crashed_twice_in_layer_3", before => {
     (operands, reason) = each(
       ("3 24 x", "HIGH"),
       ("3 24.0001 25", "LOW"),
@@ -99,7 +99,7 @@ test "a bad measurement records nothing" {
 }
 
 test "a complete run has no layer after its last" {
-  with_saved("two", _ => expect run_command("measure run 6 0 0").exit_code == 2)
+  with_saved("two_ranges_miss", _ => expect run_command("measure run 6 0 0").exit_code == 2)
 }
 
 test "a run can't be measured, or a measurement withdrawn, while a controller has it" {
@@ -114,7 +114,7 @@ test "a run can't be measured, or a measurement withdrawn, while a controller ha
 }
 
 test "a withdrawal brings the doubt back, and its number isn't used again" {
-  with_saved("two", _ => {
+  with_saved("two_ranges_miss", _ => {
     unmeasured = run_command("status run")
     _ = run_command("measure run 3 114.8 115.6")
     doubted = "Complete, by revision 3, but the lenses may miss the tolerance.\n"
@@ -153,7 +153,7 @@ test "only a measurement that stands can be withdrawn, and a lost reading is rec
 }
 
 test "a measurement lifts advice to strip, and the rescue is held if it's withdrawn" {
-  with_saved("batch", _ => {
+  with_saved("stripped_in_layer_6", _ => {
     expect run_command("measure run 6 44.8 45.3") == CommandResult {
       stdout: """
         measurement 1: layer 6 measured at 44.800 to 45.300 nm
@@ -176,7 +176,7 @@ test "a measurement lifts advice to strip, and the rescue is held if it's withdr
 }
 
 test "a recipe that still passes is left alone" {
-  with_saved("batch", _ => {
+  with_saved("stripped_in_layer_6", _ => {
     for command in ["measure run 6 44.8 45.3", "rescue run", "measure run 3 49 49.2"] {
       expect run_command(command).exit_code == 0
     }
@@ -189,7 +189,7 @@ test "a recipe that still passes is left alone" {
 }
 
 test "advice to strip outlasts a withdrawal, and a measurement that narrows nothing" {
-  with_saved("batch", _ => {
+  with_saved("stripped_in_layer_6", _ => {
     expect run_command("measure run 6 42.956 45.156").stdout.ends_with(strip_advice)
 
     // A picometer off a finished layer is enough to lift it, though not to save the lenses.
@@ -204,7 +204,7 @@ test "advice to strip outlasts a withdrawal, and a measurement that narrows noth
 }
 
 test "withdrawing the measurement that lifted the advice leaves the run to be decided" {
-  with_saved("batch", _ => {
+  with_saved("stripped_in_layer_6", _ => {
     _ = run_command("measure run 6 44.8 45.3")
     expect run_command("withdraw run 1").stdout.contains("\nInterrupted in layer 6")
     expect run_command("rescue run").exit_code == 1

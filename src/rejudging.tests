@@ -18,7 +18,7 @@ import ./tolerance
 with scenarios
 
 test "a saved rescue that misses the tolerance is replaced, and only once" {
-  with_saved("stuck", before => {
+  with_saved("held_in_layer_1", before => {
     ready = "Ready for layer 1 of 6, by revision 2.\n"
     result = run_command("rescue run")
     expect result.exit_code == 0 and result.stdout.starts_with("rescued by revision 2: ")
@@ -31,7 +31,7 @@ test "a saved rescue that misses the tolerance is replaced, and only once" {
 }
 
 test "a run whose recipe doesn't pass is held until it's decided again" {
-  with_saved("stuck", before => {
+  with_saved("held_in_layer_1", before => {
     held = run_command("status run")
     expect held.stdout.starts_with("Held in layer 1 of 6. No rescue has been decided yet.\n\n")
     expect held.exit_code == 0 and held.stdout.contains("out of tolerance")
@@ -43,7 +43,7 @@ test "a run whose recipe doesn't pass is held until it's decided again" {
 }
 
 test "a saved rescue that's far off is replaced by way of the original design" {
-  with_saved("far", _ => {
+  with_saved("held_far_from_design", _ => {
     expect run_command("rescue run") == CommandResult {
       stdout: """
         rescued by revision 2: still to deposit [13.535, 39.100, 49.100, 21.100, 35.500, 104.700] nm
@@ -55,7 +55,7 @@ test "a saved rescue that's far off is replaced by way of the original design" {
 }
 
 test "a saved rescue that has gone too far to replace ends in a recommendation to strip" {
-  with_saved("hopeless", before => {
+  with_saved("held_too_late", before => {
     expect run_command("rescue run")
       == CommandResult { exit_code: 1, stdout: shop.no_rescue + shop.strip_advice }
 
@@ -108,24 +108,24 @@ fn check_is_doubted(revision: Int, lenses: [F64], wavelength: Int, reflected: St
 }
 
 test "two wide ranges don't pass if the lenses miss inside them" {
-  with_saved("two", _ => {
+  with_saved("two_ranges_miss", _ => {
     check_is_doubted(3, [86.421, 96.599, 90.243, 119.761, 55.154], 531, "21.8518")
   })
 }
 
 test "six ranges don't pass if the lenses miss inside them" {
-  with_saved("six", _ => {
+  with_saved("six_ranges_miss", _ => {
     exact = saved_history().run.finished[6..].map(range => F64(range.low))
     check_is_doubted(6, [96.8, 82.85, 96.6, 111.95, 51.0, 139.462] + exact, 590, "77.9421")
   })
 }
 
 test "three wide ranges still pass if they hold everywhere" {
-  with_saved("wide", _ => check_verdict("Complete, by revision 3.", 0))
+  with_saved("three_ranges_pass", _ => check_verdict("Complete, by revision 3.", 0))
 }
 
 test "fifteen ranges don't pass if the lenses miss at their ends" {
-  with_saved("fifteen", _ => {
+  with_saved("fifteen_ranges_miss", _ => {
     ranges = saved_history().run.finished
     lenses = List.filled_by(
       16,
@@ -136,7 +136,7 @@ test "fifteen ranges don't pass if the lenses miss at their ends" {
 }
 
 test "a mirror that was interrupted in all its fifteen layers still passes" {
-  with_saved("mirror", _ => check_verdict("Complete, by revision 15.", 0))
+  with_saved("fifteen_ranges_pass", _ => check_verdict("Complete, by revision 15.", 0))
 }
 
 // The example loses its first reading, is rescued by this plan, and goes on for this many events.

@@ -11,7 +11,7 @@ import ./shop {
 with scenarios
 
 test "a later layer is set, and the one that was paused still gets its rest" {
-  with_saved("paused", before => {
+  with_saved("paused_in_layer_5", before => {
     set = "layer 6 set to 104.200 nm by revision 1: still to deposit [21.000, 104.200] nm\n"
     expect run_command("set run 6 104.2")
       == CommandResult { stdout: "{set}Ready for layer 5 of 6, by revision 1.\n" }
@@ -53,7 +53,7 @@ test "a later layer is set, and the one that was paused still gets its rest" {
 }
 
 test "a lost reading counts, and is recorded only if the setting is" {
-  with_saved("unread", before => {
+  with_saved("crashed_in_layer_2", before => {
     expect run_command("set run 2 19.994")
       == CommandResult { exit_code: 2, stderr: "coat: layer 2 already has 19.995 nm\n" }
     expect journal_text() == before
@@ -79,14 +79,14 @@ test "a lost reading counts, and is recorded only if the setting is" {
 }
 
 test "an interrupted layer still gets what it was going to, if another is set" {
-  with_saved("unread", _ => {
+  with_saved("crashed_in_layer_2", _ => {
     expect run_command("set run 6 104.2").stdout
       .contains("by revision 1: still to deposit [19.550, 49.100, 21.100, 35.500, 104.200] nm\n")
   })
 }
 
 test "a measured layer goes by its narrowed range, and its revision follows the rescue's" {
-  with_saved("measured", _ => {
+  with_saved("measured_in_layer_3", _ => {
     set =
       "layer 3 set to 49.000 nm by revision 2: still to deposit [23.580, 21.100, 35.500, 104.700]"
     expect run_command("set run 3 49")
@@ -100,7 +100,7 @@ test "a measured layer goes by its narrowed range, and its revision follows the 
 }
 
 test "an untouched layer that's set to 0 is left out" {
-  with_saved("simple", _ => {
+  with_saved("two_layers_unstarted", _ => {
     expect run_command("set run 1 0") == CommandResult {
       stdout: """
         layer 1 set to 0.000 nm by revision 1: still to deposit [0.000, 97.000] nm
@@ -117,7 +117,7 @@ test "an untouched layer that's set to 0 is left out" {
 }
 
 test "a bad setting records nothing, not even the interruption" {
-  with_saved("unread", before => {
+  with_saved("crashed_in_layer_2", before => {
     (operands, reason) = each(
       ("3 x", "NM"),
       ("3 nan", "NM"),
@@ -162,7 +162,7 @@ test "a revision that doesn't pass is held, and nothing is deposited by it" {
 }
 
 test "a held run is ready again once it's set to something that passes" {
-  with_saved("paused", _ => {
+  with_saved("paused_in_layer_5", _ => {
     ready = "Ready for layer 5 of 6, by revision 2.\n"
     expect run_command("set run 6 10.42").stdout.contains("\nHeld in layer 5")
     expect run_command("set run 6 104.2").stdout.ends_with(ready)
@@ -171,7 +171,7 @@ test "a held run is ready again once it's set to something that passes" {
 }
 
 test "advice to strip outlasts a setting that misses, until a measurement has lifted it" {
-  with_saved("batch", _ => {
+  with_saved("stripped_in_layer_6", _ => {
     result = run_command("set run 6 104.7")
     expect result.exit_code == 0 and result.stdout.ends_with(strip_advice)
     expect run_command(each(shop.coat, "rescue run"))
@@ -184,7 +184,7 @@ test "advice to strip outlasts a setting that misses, until a measurement has li
 }
 
 test "a complete run's layers can only be set to what they have" {
-  with_saved("two", _ => {
+  with_saved("two_ranges_miss", _ => {
     finished = saved_history().run.finished
     expect run_command("set run 1 92.256").exit_code == 2
     expect run_command("set run 1 92.255") == CommandResult {
@@ -200,7 +200,7 @@ test "a complete run's layers can only be set to what they have" {
 }
 
 test "a setting that passes lifts advice to strip, and one that misses doesn't" {
-  with_saved("slip", _ => {
+  with_saved("stripped_after_typo", _ => {
     missed = "layer 1 set to 2000.000 nm by revision 3: still to deposit [1887.816] nm\n"
     expect run_command("set run 1 2000") == CommandResult { stdout: missed + strip_advice }
 
@@ -212,7 +212,7 @@ test "a setting that passes lifts advice to strip, and one that misses doesn't" 
 }
 
 test "a rescue that the search missed can be set by hand" {
-  with_saved("near", _ => {
+  with_saved("rescue_missed", _ => {
     expect run_command("set run 5 59") == CommandResult {
       stdout: """
         layer 5 set to 59.000 nm by revision 1: still to deposit [58.505, 94.200] nm
@@ -229,7 +229,7 @@ type NearSlip = Int where 294 <= it <= 304
 test "whatever is set in turn, advice to strip stands until the lenses would be good" (
   thicknesses: [NearSlip; 3],
 ) {
-  with_saved("slip", _ => {
+  with_saved("stripped_after_typo", _ => {
     var is_lifted = false
     for nm in thicknesses {
       is_good = textbook.is_in_tolerance(saved_history().run.design, [F64(nm)])
@@ -243,7 +243,7 @@ test "whatever is set in turn, advice to strip stands until the lenses would be 
 }
 
 test "advice outlasts a setting that passed before settings could lift it, until it's set again" {
-  with_saved("unlifted", saved => {
+  with_saved("old_setting_then_rescued", saved => {
     expect run_command("rescue run")
       == CommandResult { stdout: "Ready for layer 5 of 6, by revision 2.\n" }
 

@@ -43,7 +43,7 @@ pub fn with_run(recipe_json: [u8], scene: fn(HostProcess)) {
 
 const saved_journals = embed "journals/"
 
-// The scene has that journal in run/, and is given its text.
+// The scene has that journal in run/, and is given its text. journals/README.md describes them.
 pub fn with_saved(name: Str, scene: fn(Str)) {
   (_, bytes) = saved_journals.first_where(file => file.0 == name) else panic("it's in journals/")
   in_shop([("run/journal", bytes)], () => scene(journal_text()))
