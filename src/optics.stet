@@ -104,3 +104,18 @@ fn cross_surface_slope(surface: F64, inside: Complex) -> Complex {
 fn echoes(surface: F64, inside: Complex) -> Complex {
   Complex { re: 1.0 + surface * inside.re, im: surface * inside.im }
 }
+
+pub fn percent_reflected(stack: Stack, wavelength: Int) -> F64 {
+  as_percent(stack.reflectance(F64(wavelength)))
+}
+
+// Rounding can lift a perfect mirror just above 1, which a limit of 100% mustn't refuse.
+pub fn as_percent(share: F64) -> F64 {
+  if share > 1.0 { 100.0 } else { share * 100.0 }
+}
+
+pub proof fn percents_keep_order(share: F64, least: F64, most: F64) {
+  require is_between(share, least, most)
+
+  claim is_between(as_percent(share), as_percent(least), as_percent(most))
+}

@@ -1,9 +1,9 @@
 // How often a layer's thickness is read. The more sensitive the layer, the less of its growth may
 // be at stake in a crash.
+import ./optics { percent_reflected }
 import ./recipe { Seconds }
 import ./run { Run }
 import ./thickness { Range }
-import ./tolerance
 
 // How much of a band's width one lost reading may cost, if the limits leave that much room.
 const affordable_share = 0.25
@@ -38,8 +38,8 @@ fn can_afford_to_lose(run: Run, seconds: Seconds) -> Bool {
     var mistaken = copy intended
     mistaken.films[run.finished.size].nanometers += error
     run.design.tolerance.all(band => band.wavelengths().all(wavelength => {
-      percent = tolerance.percent_reflected(mistaken, wavelength)
-      shift = percent - tolerance.percent_reflected(intended, wavelength)
+      percent = percent_reflected(mistaken, wavelength)
+      shift = percent - percent_reflected(intended, wavelength)
       band.allows(percent) and shift.abs() <= affordable_share * band.width()
     }))
   })

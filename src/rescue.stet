@@ -3,9 +3,10 @@
 import random
 import ./events { Event, Plan, Recommendation, Rescue }
 import ./least_squares { Errors }
-import ./optics { Stack }
+import ./optics { Stack, percent_reflected }
 import ./recipe { Band }
 import ./run { Run }
+import ./steering
 import ./thickness { Amount, Nm, Range, thickest }
 import ./tolerance
 import ./verdict { would_pass }
@@ -106,9 +107,9 @@ fn Search.refine(edit self, start: Plan) -> Plan? {
   none
 }
 
-// The coating that came nearest to a bound which got a plan refused, though its anchors passed. The
-// search steers by it from then on. Each layer is `excess` nanometers above the low end of its
-// range, wherever a plan puts that, and the bound is taken to stay `gap` points from what it
+// The coating that came nearest to a bound which got a plan refused, though its rough anchors
+// passed. The search steers by it from then on. Each layer is `excess` nanometers above the low end
+// of its range, wherever a plan puts that, and the bound is taken to stay `gap` points from what it
 // reflects.
 type Obstacle { band: Band, wavelength: Int, excess: List<F64>, gap: F64 }
 
@@ -120,10 +121,10 @@ fn obstacles_to(run: Run, plan: Plan) -> List<Obstacle> {
       bounds = tolerance.bounds(run.design, ranges, wavelength)
       if band.allows(bounds.least) and band.allows(bounds.most) { continue }
 
-      extremes = tolerance.swept_extremes(run.design, ranges, wavelength)
+      extremes = steering.swept_extremes(run.design, ranges, wavelength)
       for (stack, bound) in [(extremes.dimmest, bounds.least), (extremes.brightest, bounds.most)] {
         if band.allows(bound) { continue }
-        gap = bound - tolerance.percent_reflected(stack, wavelength)
+        gap = bound - percent_reflected(stack, wavelength)
         excess = List.filled_by(ranges.size, at => stack.films[at].nanometers - F64(ranges[at].low))
         obstacles.push(Obstacle { band, wavelength, excess, gap })
       }
@@ -141,7 +142,7 @@ fn Attempt.of(run: Run, take plan: Plan, margin: F64, obstacles: [Obstacle]) -> 
   var attempt = Attempt { errors: Errors.new(plan.size), plan }
   for band in run.design.tolerance {
     for wavelength in band.wavelengths() {
-      for stack in tolerance.rough_anchors(run.design, ranges, wavelength) {
+      for stack in steering.rough_anchors(run.design, ranges, wavelength) {
         attempt.weigh(stack, band, wavelength, margin)
       }
     }
@@ -174,7 +175,7 @@ fn Attempt.weigh(
   margin: F64,
   gap: F64 = 0.0,
 ) {
-  percent = tolerance.percent_reflected(stack, wavelength) + gap
+  percent = percent_reflected(stack, wavelength) + gap
   @worst_miss = max(@worst_miss, miss(band, percent, 0.0).abs())
   error = miss(band, percent, margin)
   if error == 0.0 { return }

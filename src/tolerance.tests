@@ -2,6 +2,7 @@ import ./recipe { Band }
 import ./report
 import ./samples
 import ./textbook
+import ./thickness { Nm }
 
 // One film that reflects nothing at 600 nm when it's 100 nm thick, and 14.8% at 0 and 200 nm.
 fn single_film(band: Band) -> Recipe {
