@@ -118,7 +118,7 @@ fn obstacles_to(run: Run, plan: Plan) -> List<Obstacle> {
   var obstacles = List<Obstacle>()
   for band in run.design.tolerance {
     for wavelength in band.wavelengths() {
-      bounds = tolerance.bounds(run.design, ranges, wavelength)
+      bounds = tolerance.percent_bounds(run.design, ranges, wavelength)
       if band.allows(bounds.least) and band.allows(bounds.most) { continue }
 
       extremes = steering.swept_extremes(run.design, ranges, wavelength)

@@ -273,7 +273,7 @@ test "however tight its limits, a run that passes unchanged isn't stripped" (
   unchanged = samples.interrupted(design, layer, seconds).outlook()
   design.tolerance = colors.map(((color, is_floor)) => {
     band = Band { from_nm: 430 + Int(color), to_nm: 430 + Int(color) }
-    bounds = tolerance.bounds(design, unchanged, band.from_nm)
+    bounds = tolerance.percent_bounds(design, unchanged, band.from_nm)
     if is_floor {
       Band { ..band, min_percent: max(bounds.least - 0.01, 0.0) }
     } else {

@@ -70,7 +70,9 @@ pub fn Run.new(take design: Recipe) -> Run {
   claim result.standing.is_empty() and result.last_measurement == 0
   claim result.revision == 0 and result.last_step == 0 and result.last_step_read == 0
   claim every truth: List<Nm> {
-    if truth.size == result.design.layers.size and truth.all(nm => nm == 0) { result.bounds(truth) }
+    if truth.size == result.design.layers.size and truth.all(nm => nm == 0) {
+      result.holds_thicknesses(truth)
+    }
   }
 
   Run { remaining: design.layers.map(layer => layer.nm), design }
@@ -120,7 +122,7 @@ pub fn Run.narrowed(self, layer: Int) -> Range {
   claim every truth: List<Nm> {
     if @phase is not :exposing(_)
         and layer <= truth.size
-        and @bounds(truth)
+        and @holds_thicknesses(truth)
         and (every measurement in @standing { @is_true(measurement, truth) }) {
       result.low <= truth[layer - 1] <= result.high
     }

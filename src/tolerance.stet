@@ -23,8 +23,8 @@ pub fn is_met(design: Recipe, ranges: [Range]) -> Bool {
   claim if result {
     every band in design.tolerance {
       every wavelength in band.wavelengths() {
-        band.min_percent <= bounds(design, ranges, wavelength).least
-          and bounds(design, ranges, wavelength).most <= band.max_percent
+        band.min_percent <= percent_bounds(design, ranges, wavelength).least
+          and percent_bounds(design, ranges, wavelength).most <= band.max_percent
       }
     }
   }
@@ -46,20 +46,20 @@ pub fn is_met(design: Recipe, ranges: [Range]) -> Bool {
   }))
 }
 
-pub data Bounds { least: F64, most: F64 }
+pub data PercentBounds { least: F64, most: F64 }
 
 // No coating within the ranges reflects a smaller percentage of this color, or a greater one.
-pub fn bounds(design: Recipe, ranges: [Range], wavelength: Int) -> Bounds {
+pub fn percent_bounds(design: Recipe, ranges: [Range], wavelength: Int) -> PercentBounds {
   require ranges.size == design.layers.size
 
   thinnest = design.stack(ranges.map(range => F64(range.low)))
   if ranges.all(range => range.is_exact()) {
     percent = percent_reflected(thinnest, wavelength)
-    return Bounds { least: percent, most: percent }
+    return PercentBounds { least: percent, most: percent }
   }
 
   extra = ranges.map(range => F64(range.high - range.low))
-  Bounds {
+  PercentBounds {
     least: as_percent(thinnest.least_reflectance(extra, F64(wavelength))),
     most: as_percent(thinnest.most_reflectance(extra, F64(wavelength))),
   }
@@ -74,6 +74,6 @@ pub fn tested_percents(design: Recipe, ranges: [Range], wavelength: Int) -> List
   // No sample is left out.
   claim every percent in sampled_percents(design, ranges, wavelength) { includes(result, percent) }
 
-  Bounds { least, most } = bounds(design, ranges, wavelength)
+  PercentBounds { least, most } = percent_bounds(design, ranges, wavelength)
   sampled_percents(design, ranges, wavelength) + [least, most]
 }

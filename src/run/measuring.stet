@@ -20,7 +20,7 @@ spec fn stands_as_taken(was: Run, now: Run, taken: Measurement) -> Bool {
     and added.number == taken.number
     and added.layer == taken.layer
     and every truth: List<Nm> {
-      if now.bounds(truth) {
+      if now.holds_thicknesses(truth) {
         now.is_true(added, truth)
           == (taken.thickness.low <= truth[taken.layer - 1] <= taken.thickness.high)
       }

@@ -4,7 +4,7 @@ part of run
 
 // Whether each layer's true thickness is within its range, leaving out an exposure that's under
 // way.
-pub spec fn Run.bounds(self, truth: [Nm]) -> Bool {
+pub spec fn Run.holds_thicknesses(self, truth: [Nm]) -> Bool {
   truth.size == @design.layers.size and every at, nm in truth {
     if at < @finished.size {
       @finished[at].low <= nm <= @finished[at].high
@@ -45,7 +45,9 @@ spec fn could_become(was: [Nm], now: [Nm], phase: Phase, event: Event) -> Bool {
 spec fn ranges_stay_true(was: Run, now: Run, event: Event) -> Bool {
   every before: List<Nm> {
     every after: List<Nm> {
-      if was.bounds(before) and could_become(before, after, was.phase, event) { now.bounds(after) }
+      if was.holds_thicknesses(before) and could_become(before, after, was.phase, event) {
+        now.holds_thicknesses(after)
+      }
     }
   }
 }
