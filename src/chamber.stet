@@ -8,7 +8,8 @@ import tasks
 import ./events { Reading }
 import ./exposure { max_drift_per_mille }
 import ./lenses { Drift, Lenses }
-import ./protocol { Channel, Greeting, Order }
+import ./protocol { Channel, Order }
+import ./thickness { Amount }
 
 // How many times faster than real time the simulation runs.
 pub type Speed = Int where 1 <= it <= 1_000_000
@@ -66,32 +67,44 @@ fn Chamber.obey(edit self, edit channel: Channel) {
       and saved == batch
   }
 
-  channel.send(Greeting {
-    run: @lenses.run,
-    last_step: @lenses.last_step,
-    last_stamp: @lenses.last_stamp,
-    has_grown: @lenses.coats.any(coat => coat.nm > 0),
-  })
-
+  channel.send(@lenses.greeting())
   while channel.receive<Order>() is some(order) {
     if not @lenses.accepts(order) { fail error.other("its order was stale, or another run's") }
     drift: Drift = Random.below(2 * max_drift_per_mille + 1) - max_drift_per_mille
     full_ms = lenses.shutter_ms(order.exposure, drift)
-    open_ms = @hold_shutter_open(channel.connection, full_ms) else return
-    growth = lenses.growth_after(order.exposure, drift, open_ms)
-    @lenses.deposit(order, growth)
-    as_cleanup(() => save_lenses(@folder, @lenses))
-    if open_ms < full_ms { return }
-    channel.send(Reading { step: order.exposure.step, growth })
+    match @hold_shutter_open(channel.connection, full_ms) {
+      :ran_in_full => {
+        growth = @grow_and_save(order, drift, full_ms)
+        channel.send(Reading { step: order.exposure.step, growth })
+      }
+      :cut_short(open_ms) => {
+        _ = @grow_and_save(order, drift, open_ms)
+        return
+      }
+      :abandoned => return
+    }
   }
 }
 
-// Returns the simulated time that it was open for, or none if the exposure is to add nothing.
-// That's when the controller may have left long ago, since the lenses may have been measured by
-// now.
-fn Chamber.hold_shutter_open(self, connection: net.Conn, full_ms: Size) -> Size? {
+// Returns how much has grown.
+fn Chamber.grow_and_save(edit self, order: Order, drift: Drift, open_ms: Size) -> Amount {
+  growth = lenses.growth_after(order.exposure, drift, open_ms)
+  @lenses.deposit(order, growth)
+  as_cleanup(() => save_lenses(@folder, @lenses))
+  growth
+}
+
+// How an exposure ended.
+type Outcome =
+  | ran_in_full
+  | cut_short(open_ms: Size)  // The controller hung up after this much simulated time.
+  // The controller may have left long ago. The lenses may have been measured since, so the exposure
+  // is to add nothing.
+  | abandoned
+
+fn Chamber.hold_shutter_open(self, connection: net.Conn, full_ms: Size) -> Outcome {
   opened = Clock.monotonic()
-  if has_hung_up(connection) { return none }
+  if has_hung_up(connection) { return :abandoned }
 
   closes = opened + Duration.from_ms(full_ms) / @speed
   var last_seen = opened
@@ -106,14 +119,15 @@ fn Chamber.hold_shutter_open(self, connection: net.Conn, full_ms: Size) -> Size?
     // A stall can come at any line, so the clock is read on both sides of the look.
     now = Clock.monotonic()
     if timer is not :woke or has_hung_up(connection) {
-      if Clock.monotonic() - last_seen > shortest_stall { return none }
-      return min(((now - opened) * @speed).ms(), full_ms)
+      if Clock.monotonic() - last_seen > shortest_stall { return :abandoned }
+      open_ms = ((now - opened) * @speed).ms()
+      return if open_ms < full_ms { :cut_short(open_ms) } else { :ran_in_full }
     }
 
     last_seen = now
   }
 
-  full_ms
+  :ran_in_full
 }
 
 // A controller says nothing during an exposure, so whatever the connection does is taken for a

@@ -1,6 +1,7 @@
 // These tests play a controller by hand, against the real chamber command.
 import server/scenarios { main_host, run_command, wait }
 import ./exposure { Exposure }
+import ./protocol { Greeting }
 import ./shop { in_shop, start_chamber }
 
 with scenarios
@@ -45,7 +46,7 @@ test "a reading says what grew, and the lenses outlast the chamber" {
     process = start_chamber()
     var grown = 0.0
     as_controller((edit channel, greeting) => {
-      expect greeting == Greeting { last_stamp: :unstamped, has_grown: false }
+      expect greeting == Greeting { last_stamp: :unstamped, may_have_grown: false }
       channel.send(order(1))
       grown = F64(channel.receive<Reading>()?.growth else 0)
     })

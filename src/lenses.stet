@@ -2,7 +2,7 @@
 import json { Json }
 import ./exposure { Exposure, max_drift_per_mille }
 import ./history { RunId }
-import ./protocol { Order, Stamp }
+import ./protocol { Greeting, Order, Stamp }
 import ./recipe { Name }
 import ./thickness { Amount, Nm }
 
@@ -20,6 +20,15 @@ pub Lenses is Json { is_saved = true }
 
 // How far the source is from the rate that was asked for, in thousandths.
 pub type Drift = Int where -max_drift_per_mille <= it <= max_drift_per_mille
+
+pub fn Lenses.greeting(self) -> Greeting {
+  Greeting {
+    run: @run,
+    last_step: @last_step,
+    last_stamp: @last_stamp,
+    may_have_grown: @coats.any(coat => coat.nm > 0),
+  }
+}
 
 // An order that's repeated, or that comes from another run, isn't carried out.
 pub fn Lenses.accepts(self, order: Order) -> Bool {

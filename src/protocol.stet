@@ -13,10 +13,14 @@ pub data Greeting {
   run: RunId? = none,
   last_step: Int = 0,
   last_stamp: Stamp,
-  has_grown: Bool = true,  // An exposure may be cut short before it adds anything.
+
+  // The count doesn't say this, since an exposure may be cut short before it adds anything. A
+  // chamber from an earlier build doesn't send it, and the default then rules nothing out.
+  may_have_grown: Bool = true,
 }
 
-pub fn Greeting.shows_bare_lenses(self) -> Bool { @last_step == 0 or not @has_grown }
+// It's the only test for bare lenses. The count is here for the sake of those earlier chambers.
+pub fn Greeting.shows_bare_lenses(self) -> Bool { @last_step == 0 or not @may_have_grown }
 
 pub data Order { run: RunId, exposure: Exposure, stamp: Stamp }
 
@@ -25,7 +29,7 @@ pub data Order { run: RunId, exposure: Exposure, stamp: Stamp }
 // out, so a chamber that's too old to keep stamps is refused before anything is recorded.
 pub type Stamp = unstamped | stamped(u32)
 
-pub Greeting is Json
+pub Greeting is Json { may_have_grown as "has_grown" }
 pub Order is Json
 
 pub unique type Channel { pub readonly connection: net.Conn, lines: streams.LineReader }
@@ -40,4 +44,16 @@ pub fn Channel.send<T: Json>(self, message: T) { @connection.add("{json.encode(m
 pub fn Channel.receive<T: Json + Owned>(edit self) -> T? {
   if not @connection.next_line(edit @lines) { return none }
   json.decode_strict<T>(@lines.line()) catch e { fail error.other("a message is malformed: {e}") }
+}
+
+test "a greeting shows bare lenses by what has grown, or else by its count of exposures" {
+  (fields, is_bare) = each(
+    (`"last_step": 0`, true),
+    (`"last_step": 1`, false),
+    (`"last_step": 1, "has_grown": false`, true),
+    (`"last_step": 1, "has_grown": true`, false),
+  )
+
+  greeting = json.decode_strict<Greeting>("\{\"last_stamp\": \"unstamped\", {fields}}")
+  expect greeting.shows_bare_lenses() == is_bare
 }
