@@ -23,11 +23,12 @@ pub fn Complex.norm(self) -> F64 { @norm_squared().sqrt() }
 // Counterclockwise from the real axis, from -pi to pi.
 pub fn Complex.angle(self) -> F64 { @im.atan2(@re) }
 
+// `*` and `/` between two complex numbers call these.
 pub fn Complex.times(self, other: Complex) -> Complex {
   Complex { re: @re * other.re - @im * other.im, im: @re * other.im + @im * other.re }
 }
 
 pub fn Complex.over(self, divisor: Complex) -> Complex {
   scale = 1.0 / divisor.norm_squared()
-  @times(Complex { re: divisor.re * scale, im: -divisor.im * scale })
+  self * Complex { re: divisor.re * scale, im: -divisor.im * scale }
 }

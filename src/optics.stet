@@ -23,7 +23,7 @@ pub fn Stack.reflectance(self, wavelength: F64) -> F64 {
   for at, film in @films {
     invariant identical(amplitude, @amplitude_above(at, wavelength))
 
-    inside = amplitude.times(round_trip(film, wavelength))
+    inside = amplitude * round_trip(film, wavelength)
     amplitude = cross_surface(@top_surface(at), inside)
   }
 
@@ -34,7 +34,7 @@ pub fn Stack.reflectance(self, wavelength: F64) -> F64 {
 spec fn Stack.amplitude_above(self, count: Int, wavelength: F64) -> Complex {
   if count <= 0 or count > @films.size { return Complex.real(fresnel(@index_at(0), @glass_index)) }
 
-  inside = @amplitude_above(count - 1, wavelength).times(round_trip(@films[count - 1], wavelength))
+  inside = @amplitude_above(count - 1, wavelength) * round_trip(@films[count - 1], wavelength)
   cross_surface(@top_surface(count - 1), inside)
 }
 
@@ -51,7 +51,7 @@ fn Stack.amplitude_and_pulls(self, wavelength: F64) -> (Complex, List<Complex>) 
   var amplitude = Complex.real(fresnel(@index_at(0), @glass_index))
   var insides = List<Complex>()
   for at, film in @films {
-    inside = amplitude.times(round_trip(film, wavelength))
+    inside = amplitude * round_trip(film, wavelength)
     insides.push(inside)
     amplitude = cross_surface(@top_surface(at), inside)
   }
@@ -60,10 +60,10 @@ fn Stack.amplitude_and_pulls(self, wavelength: F64) -> (Complex, List<Complex>) 
   // reaches the air multiplied by `gain`.
   var gain = Complex.real(1.0), pulls = List.filled(@films.size, Complex.real(0.0))
   for at, film in reverse @films {
-    gain = gain.times(cross_surface_slope(@top_surface(at), insides[at]))
+    gain = gain * cross_surface_slope(@top_surface(at), insides[at])
     turn = Complex { re: 0.0, im: -phase_per_nanometer(film, wavelength) }
-    pulls[at] = gain.times(insides[at]).times(turn)
-    gain = gain.times(round_trip(film, wavelength))
+    pulls[at] = gain * insides[at] * turn
+    gain = gain * round_trip(film, wavelength)
   }
 
   (amplitude, pulls)
@@ -85,19 +85,18 @@ fn phase_per_nanometer(film: Film, wavelength: F64) -> F64 { 2.0 * tau * film.in
 
 // The delay of light that crosses a film and comes back.
 fn round_trip(film: Film, wavelength: F64) -> Complex {
-  phase = phase_per_nanometer(film, wavelength) * film.nanometers
-  Complex { re: phase.cos(), im: -phase.sin() }
+  Complex.clockwise(phase_per_nanometer(film, wavelength) * film.nanometers)
 }
 
 // The amplitude just above a surface, given the one just below it.
 fn cross_surface(surface: F64, inside: Complex) -> Complex {
-  Complex { re: surface + inside.re, im: inside.im }.over(echoes(surface, inside))
+  Complex { re: surface + inside.re, im: inside.im } / echoes(surface, inside)
 }
 
 // The derivative of `cross_surface` with respect to `inside`.
 fn cross_surface_slope(surface: F64, inside: Complex) -> Complex {
   divisor = echoes(surface, inside)
-  Complex.real(1.0 - surface * surface).over(divisor.times(divisor))
+  Complex.real(1.0 - surface * surface) / (divisor * divisor)
 }
 
 // Dividing by this adds up the light that bounces back and forth below a surface.

@@ -104,14 +104,27 @@ fn Stack.variant_reflectances(self, others: [F64?], wavelength: F64) -> List<F64
     }
 
     (surface, trip) = (@top_surface(at), round_trip(film, wavelength))
+    prove every variant: Stack {
+      if @has_variant(others, variant)
+          and identical(variant.films[at].nanometers, film.nanometers) {
+        identical(round_trip(variant.films[at], wavelength), trip)
+      }
+    }
+
     if others[at] is some(other) {
       other_trip = round_trip(Film { ..film, nanometers: other }, wavelength)
+      prove every variant: Stack {
+        if @has_variant(others, variant) and identical(variant.films[at].nanometers, other) {
+          identical(round_trip(variant.films[at], wavelength), other_trip)
+        }
+      }
+
       amplitudes = List.filled_by(2 * amplitudes.size, number => {
-        inside = amplitudes[number / 2].times(if number % 2 == 0 { trip } else { other_trip })
+        inside = amplitudes[number / 2] * if number % 2 == 0 { trip } else { other_trip }
         cross_surface(surface, inside)
       })
     } else {
-      for edit amplitude in amplitudes { amplitude = cross_surface(surface, amplitude.times(trip)) }
+      for edit amplitude in amplitudes { amplitude = cross_surface(surface, amplitude * trip) }
     }
   }
 
