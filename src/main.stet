@@ -7,13 +7,13 @@ import sockets
 import system
 import ./chamber { Speed }
 import ./controller
-import ./events { Withdrawal }
+import ./events { Event, Withdrawal }
 import ./history { Header }
 import ./journal { Journal }
 import ./link { Link }
 import ./recipe { Recipe }
 import ./report
-import ./run { Objection }
+import ./run { Objection, Run }
 import ./thickness { Amount, Nm, Range }
 import ./tolerance
 import ./verdict
@@ -124,17 +124,11 @@ fn decide_rescue(folder: Path) -> Exit {
 
 fn measure_layer(folder: Path, layer: Int, low: Measured, high: Measured) -> Exit {
   if low > high { return complain(:bad_input, "LOW is above HIGH") }
-  var log = Journal.open(folder)
-  controller.amend(edit log, :measurement(log.run.next_measurement(layer, Range { low, high })))
-  print_headline(log)
-  :ok
+  amend_run(folder, run => :measurement(run.next_measurement(layer, Range { low, high })))
 }
 
 fn withdraw_measurement(folder: Path, number: Int) -> Exit {
-  var log = Journal.open(folder)
-  controller.amend(edit log, :withdrawal(Withdrawal { measurement: number }))
-  print_headline(log)
-  :ok
+  amend_run(folder, _ => :withdrawal(Withdrawal { measurement: number }))
 }
 
 fn set_layer(folder: Path, layer: Int, nm: Amount) -> Exit {
@@ -143,8 +137,13 @@ fn set_layer(folder: Path, layer: Int, nm: Amount) -> Exit {
     if left.run.phase is :condemned(_) { not tolerance.is_met(left.run.design, left.run.outlook()) }
   }
 
+  amend_run(folder, run => :setting(verdict.judged_setting(run, layer, nm)))
+}
+
+// It exits with 0 whatever the verdict is, since the amendment was recorded.
+fn amend_run(folder: Path, amendment_to: fn(Run) -> Event) -> Exit {
   var log = Journal.open(folder)
-  controller.amend(edit log, :setting(verdict.judged_setting(log.run, layer, nm)))
+  controller.amend(edit log, amendment_to(log.run))
   print_headline(log)
   :ok
 }
