@@ -41,16 +41,6 @@ pub fn coat(edit log: Journal, chamber: Path) -> SignalKind? {
     }
   }
 
-  // It never advises stripping while what's still to deposit passes unchanged.
-  claim before Journal.record(recording, event) {
-    if event is :strip(_) {
-      not tolerance.is_met(
-        recording.run.design,
-        recording.run.outlook_with(recording.run.remaining),
-      )
-    }
-  }
-
   if log.run.phase is :complete | :condemned(_) { return none }
   var connection = Link.connect(chamber)
   if mismatch(connection.greeting, log.id, log.run, log.stamps) is some(reason) { fail reason }

@@ -25,7 +25,7 @@ claim before Link.expose(_, _, exposure, _) {
 
 claim before Link.expose(_, _, _, _) { Journal.record never failed }
 
-// Stripping is never advised while what's still to deposit passes unchanged.
+// No command advises stripping while what's still to deposit passes unchanged.
 claim before Journal.record(log, event) {
   if event is :strip(_) {
     not tolerance.is_met(log.run.design, log.run.outlook_with(log.run.remaining))
