@@ -104,6 +104,8 @@ fn Stack.variant_reflectances(self, others: [F64?], wavelength: F64) -> List<F64
     }
 
     (surface, trip) = (@top_surface(at), round_trip(film, wavelength))
+
+    // The proof doesn't see by itself that equal films have equal round trips.
     prove every variant: Stack {
       if @has_variant(others, variant)
           and identical(variant.films[at].nanometers, film.nanometers) {
