@@ -1,44 +1,73 @@
 # coat
 
-Coats lenses in a simulated chamber, and keeps a journal of the run. After a crash it bounds the
-thickness of the interrupted layer, and saves either a revised recipe for what's still to come, or a
-recommendation to strip the lenses.
+An optical shop coats lenses with thin layers, whose thicknesses decide which colors are reflected.
+If the controller crashes partway through a layer, nobody knows just how thick that layer is, and
+the coating may have to be stripped off.
+
+`coat` is a controller that can often save those lenses. It feeds a recipe to a simulated chamber,
+and keeps a journal of the run. After a crash it works out how thick the interrupted layer may be.
+It then saves either a revised recipe for what's still to come, or advice to strip the lenses.
+
+## Words that this page uses
+- A **recipe** lists the layers, and has a **tolerance**, which says how much of each color the
+  lenses may reflect. A **run** is the coating of one batch of lenses, and is kept in a folder.
+- An **exposure** is one short opening of the chamber's shutter, during which a layer grows. The
+  chamber answers it with a **reading**, which says how much grew.
+- A layer's **range** is all the thicknesses that it may have, going by the readings. It's a single
+  thickness unless a crash has lost a reading, and then the layer is **uncertain**.
+- A **measurement** is a range that you've found for a layer with an instrument of your own. It
+  **stands** until you **withdraw** it. A layer's **narrowed range** is the part of its range that
+  its standing measurements allow, which is all of it if there are none.
+- A recipe **passes** if the program's test shows that the lenses will end up within tolerance at
+  every thickness in the narrowed ranges.
+- A **revision** replaces the recipe for what's still to deposit. It's a **rescue** if the program
+  found it, and a **setting** if you made it by hand. To **decide** a run is to save either a rescue
+  or advice to strip.
 
 ## Try it
-Build it with `stet build`, which writes tmp/main. This kills a run in its second layer, and
-rescues it:
+Build the program with `stet build`, which writes tmp/main. Then run these lines from the project's
+folder. They kill a run in its second layer, and rescue it. The later examples go on in the same
+shell.
 
-    coat=$PWD/tmp/main recipe=$PWD/examples/antireflection.json
+    project=$PWD
+    coat=$project/tmp/main recipe=$project/examples/antireflection.json
     cd "$(mktemp -d)"
     $coat chamber bench --speed 50 &       # the chamber, 50 times as fast as a real one
     $coat check $recipe                    # what the recipe reflects
     $coat new batch $recipe                # start a journal in the folder batch
     timeout -s KILL 1.5 $coat run batch --chamber bench
-    $coat status batch                     # "Interrupted in layer 2 of 6", with its bounds
+    $coat status batch                     # "Interrupted in layer 2 of 6", with its range
     $coat inspect bench                    # the truth, which the controller can't see
     $coat rescue batch                     # decide, and deposit nothing. `run` would decide too
     $coat run batch --chamber bench        # "Complete, by revision 1."
     $coat history batch | grep -v step     # the whole run, less its exposures and readings
     kill $!
 
-Ctrl-C, SIGTERM or SIGHUP pauses `run` after its next reading, so no rescue is needed. The exit code
-is 1 if the lenses should be stripped or a recipe misses its tolerance, 2 for a bad command,
-recipe, measurement or setting, and 3 for trouble with the disk, the journal or the chamber.
+If the kill happens to fall between two exposures, no reading is lost, and the run needs no rescue.
+Ctrl-C, SIGTERM or SIGHUP pauses `run` after its next reading, so those never call for one.
+
+The exit code is 1 if the lenses should be stripped or a recipe misses its tolerance, 2 for a bad
+command, recipe, measurement or setting, and 3 for trouble with the disk, the journal or the
+chamber.
 
 A journal from an earlier build may hold a recipe that doesn't pass today. `status` then says
 "Held", and `run` and `rescue` decide again, as after a crash. If the run is complete, they warn
 that the lenses may miss the tolerance, and exit with 1.
 
 ## Measuring a layer
-Before you strip the lenses, measure the witness piece. Neither command needs the chamber:
+Before you strip the lenses, measure the witness piece, which is the sample that's coated along with
+them. Neither `measure` nor `withdraw` needs the chamber. This example starts from a saved run whose
+lenses are to be stripped:
 
-    $coat measure batch 6 44.8 45.3        # layer 6 is now from 44.8 to 45.3 nm thick
-    $coat withdraw batch 1                 # measurement 1 was a mistake
+    mkdir doomed && cp $project/src/journals/stripped_in_layer_6 doomed/journal
+    $coat measure doomed 6 44.8 45.3       # layer 6 is now from 44.8 to 45.3 nm thick
+    $coat rescue doomed                    # "Ready for layer 6 of 6, by revision 3."
+    $coat withdraw doomed 1                # measurement 1 was a mistake, so the run is "Held"
 
-You can measure any finished layer or the first unfinished one. Its range narrows to the overlap,
-which `status` shows as "measured nm", and every verdict and search goes by that. "deposited nm"
-still goes by the readings alone. A measurement that narrows a range lifts advice to strip, and the
-next `run` or `rescue` decides afresh.
+You can measure any finished layer or the first unfinished one. `status` shows its narrowed range as
+"measured nm", and every verdict and search goes by that. "deposited nm" still goes by the readings
+alone. A measurement that narrows a range lifts advice to strip, and the next `run` or `rescue`
+decides afresh.
 
 **A measurement is trusted until it's withdrawn.** One that contradicts the layer's range is
 refused, but a wrong one inside it can get bad lenses called good. Once it's withdrawn, every range
@@ -52,9 +81,10 @@ after you've measured, and bad lenses can then be called good. It's safe to meas
 stop the chamber and wait for it to exit before you measure.
 
 ## Setting a layer by hand
-Whenever no controller has the run, you can say where a layer should end. It needs no chamber:
+Whenever no controller has the run, you can say where a layer should end. `set` needs no chamber:
 
-    $coat set batch 6 104.2                # save a revision in which layer 6 ends at 104.2 nm
+    $coat new trial $recipe
+    $coat set trial 6 104.2                # save a revision in which layer 6 ends at 104.2 nm
 
 What's already on the layer counts, by the middle of its narrowed range. Every other layer still
 gets what it was going to, and an untouched layer that's set to 0 is left out. After a crash, the
@@ -68,9 +98,9 @@ A setting whose revision passes lifts advice to strip. `set` then says "Ready", 
 follows it. One that misses is saved, and the advice stands. A setting that an earlier build saved
 lifts nothing, so set that layer again.
 
-## A recipe
-[examples/antireflection.json](examples/antireflection.json) is one. Lengths have up to three
-decimal places.
+## Writing a recipe
+A recipe is a JSON file, such as [examples/antireflection.json](examples/antireflection.json).
+Lengths have up to three decimal places. The numbers in parentheses are the defaults.
 
 | Field | What it has |
 |-|-|
@@ -81,27 +111,28 @@ decimal places.
 | `readings` | Optional: the `shortest_seconds` (1) and `longest_seconds` (10) between readings |
 
 ## How it works
-The chamber deposits only in short *exposures*, and the controller syncs each one to the journal
-before it asks for it. So at most one reading is ever missing, and the layer is between its last
-reading and the most that one exposure can add. A layer gets shorter exposures if it's sensitive,
-or if a color is near its limit. The chamber keeps a *stamp* of its last exposure, which is that
-line's checksum, so that a journal can tell its own lenses.
+The controller syncs each exposure to the journal before it asks the chamber for it. So at most one
+reading is ever missing, and the layer is between its last reading and the most that one exposure
+can add. A layer gets shorter exposures if the colors are sensitive to its thickness, or if one is
+near its limit. The chamber keeps a *stamp* of its last exposure, which is the checksum of that
+exposure's line in the journal, so that a journal can tell its own lenses.
 
-A search then adjusts the rest of that layer and the later ones, until the coating is in tolerance
-at every combination of thicknesses in that range and in any that earlier crashes left. It looks
-near the old recipe and then near the original design, and last tries what's still to deposit,
-unchanged. **It can miss even a nearby rescue.** In [src/journals/rescue_missed](src/journals/rescue_missed) it
-advised stripping, though half a nanometer more on layer 5 passes. You can `set` such a plan by
-hand.
+After a crash, a search adjusts the rest of the interrupted layer and the later ones, until the
+coating is in tolerance at every combination of thicknesses in that layer's range and in any that
+earlier crashes left. It looks near the old recipe and then near the original design, and last tries
+what's still to deposit, unchanged. **It can miss even a nearby rescue.** In
+[src/journals/rescue_missed](src/journals/rescue_missed) it advised stripping, though half a
+nanometer more on layer 5 passes. You can `set` such a plan by hand.
 
 With 101 layers and 202 colors, a rescue takes about a second after a dozen crashes, and 9 s after a
 crash in every layer. Giving up takes about 6 s after one crash, and 18 s after thirteen.
 
 ## How cautious the test is
-For each color, the test works out two bounds, and `status` shows them. It follows an outline of all
-the light that the layers so far may reflect, outward from the glass. With one or two uncertain
-layers that's exact, but for rounding. With more, the outline is enlarged whenever it gets too
-intricate, which can only refuse a good plan.
+For each color, the test works out two bounds, which are the least and the most that the lenses may
+reflect, and `status` shows them. It follows an outline of all the light that the layers so far may
+reflect, outward from the glass. With one or two uncertain layers that's exact, but for rounding.
+With more, the outline is enlarged whenever it gets too intricate, which can only refuse a good
+plan.
 
 This is how far the bounds were beyond the worst coatings that a separate search found, in
 percentage points. The random coatings had indexes from 1.35 to 2.35, and three exact layers as
@@ -123,17 +154,18 @@ that each pass less than about 1e-11 of the light, a float can't follow it. The 
 and 100%.
 
 ## What's proved
-What's proved of the true thicknesses assumes that the chamber holds the run's own lenses, reads
-exactly, and deposits only what it's asked, at most 10% too fast. The simulator is proved to keep to
-that rate, and to report just what it deposited.
+`stet prove --thorough` proves these rules for every input. What's proved of the true thicknesses
+assumes that the chamber holds the run's own lenses, reads exactly, and deposits only what it's
+asked, at most 10% too fast. The simulator is proved to keep to that rate, and to report just what
+it deposited.
 
 **Depositing**
 - The chamber is only sent an exposure that the journal has just accepted and synced, and only once.
   The journal accepts one only for the first unfinished layer, in that layer's material, by the
   recipe that's in force. A revised recipe comes into force only once it's been written and synced.
-- Once a reading is lost, no exposure is accepted before a rescue or a setting. After a
-  recommendation to strip, none is accepted before a setting that passes, or else a measurement that
-  narrows a range and then a rescue or a setting.
+- Once a reading is lost, no exposure is accepted before a rescue or a setting. After advice to
+  strip, none is accepted before a setting that passes, or else a measurement that narrows a range
+  and then a rescue or a setting.
 - `run` records and sends nothing if the chamber says that its lenses are another run's, or its
   count of exposures or its stamp of the last one contradicts the journal. That doesn't prove that
   the lenses are the run's own.
@@ -186,21 +218,25 @@ given, and say nothing of a color that isn't tested.
 - These proofs cover one line at a time, and trust the system to write and sync as it's asked.
 
 ## What's only tested
-- The optics, against the textbook's matrix method.
-- That the bounds enclose every combination of thicknesses, and how closely. They're compared with a
-  search by the textbook's method, and their geometry with single points that take the same steps.
-- That the search finds a rescue where the recipe has to change. It may miss one, and then
-  recommends stripping.
-- That `measure`, `withdraw` and `set` record the numbers that you typed, and record nothing for a
-  bad number or a busy run.
-- Which measurements and withdrawals are refused, against a slow model that also checks every range.
-- That sensitive layers, and those near a limit, are read most often.
-- That a whole journal survives a restart, and that damage is told from a torn last line. A journal
-  that was cut short, or whose end was wiped and looks like one line, can't be told from a shorter
-  one. `run` notices only if it has lost an exposure that the chamber carried out. Otherwise every
-  command goes by what's left, so a lost withdrawal or setting is undone.
-- That a chamber which stalls with its shutter open adds nothing once its controller has gone.
-- That stamps tell two copies of a run apart.
-- That messages cross the socket unchanged, what the commands print, and their exit codes.
-- That the true lenses stay within the journal's bounds and end up in tolerance, through kills,
-  power cuts, torn writes, failing disks and two controllers at once.
+`stet test --thorough --scripts` tries these on examples, generated inputs and simulated faults.
+- The optics agree with the textbook's matrix method.
+- The test's bounds enclose every combination of thicknesses, and do so closely. They're compared
+  with a search by the textbook's method, and their geometry with single points that take the same
+  steps.
+- The search finds a rescue where the recipe has to change. It may miss one, and then advises
+  stripping.
+- `measure`, `withdraw` and `set` record the numbers that you typed, and record nothing for a bad
+  number or a busy run.
+- The measurements and withdrawals that are refused are those that a slow model refuses. That model
+  also checks every range.
+- Sensitive layers, and those near a limit, are read most often.
+- A whole journal survives a restart, and damage is told from a last line that a crash tore. A
+  journal that was cut short, or whose end was wiped and looks like one line, can't be told from a
+  shorter one. `run` notices only if it has lost an exposure that the chamber carried out. Otherwise
+  every command goes by what's left, so a lost withdrawal or setting is undone.
+- A chamber that stalls with its shutter open adds nothing once its controller has gone.
+- Stamps tell two copies of a run apart.
+- Messages cross the chamber's socket unchanged, and the commands print the right text and exit with
+  the right codes.
+- The true lenses stay within the journal's ranges and end up in tolerance, through kills, power
+  cuts, torn writes, failing disks and two controllers at once.
